@@ -1,0 +1,18 @@
+# Notes
+
+## Open questions about the spec
+- Can the leftover screw be a harmless spare? Here it never is: every caller made exactly one
+  mistake, since the game is about finding it.
+- What does "holds it in place" cover? Here a piece is held by every piece that's fixed to it, and
+  by its own screws for as long as they're covered.
+
+## Rules that must always hold
+1. Nothing gets lost or doubled: every piece and screw in the box is either installed or loose,
+   exactly once.
+2. No piece comes off while another still holds it in place.
+3. The caller can't see a covered joint, and can't work on one.
+4. The symptoms are honest. A piece wobbles only if it, or something that it's fixed to, is short
+   of a proper screw, and then it always does.
+5. Every call starts with every piece on and exactly one screw left over.
+6. Every call can be won by reasoning, before the caller's patience ends.
+7. When the game names the shortest repair, it works, and there's no shorter one.
