@@ -1,0 +1,3 @@
+# One Screw Left Over
+
+Staff a furniture helpline, and find out which step the caller got wrong.

@@ -1,0 +1,17 @@
+// These tests run the real main on a simulated machine.
+import server/scenarios { run_command }
+
+fn with_game(scene: fn()) { scenarios.run(main, autostart: false, scene) }
+
+test "a call's number decides the call" with scenarios {
+  with_game(() => {
+    expect run_command("--call 7") == run_command("--call 7")
+    expect run_command("--call 7") != run_command("--call 8")
+  })
+}
+
+test "a call's number has to be a number" with scenarios {
+  with_game(() => {
+    expect run_command(each("--call x", "--call -1", "--call 4294967296")).exit_code == 2
+  })
+}
