@@ -1,0 +1,205 @@
+// The cabinet as it really stands in the caller's room. Only this module can move a part.
+import ./manual { Manual, StepIndex }
+import ./parts { Part, Screw }
+
+// What's installed in the place that one step describes.
+pub data Place { part: Part? = none, screws: List<Screw> = [] }
+
+pub type Cabinet {
+  pub readonly manual: Manual,
+  pub readonly places: List<Place>,
+  pub readonly floor: List<Part>,    // the loose pieces
+  pub readonly saucer: List<Screw>,  // the loose screws
+  pub readonly backwards: Set<Part>,
+}
+  claim @places.size == @manual.steps.size
+
+  // Every piece and screw in the box is either installed or loose, exactly once.
+  claim every part: Part {
+    @places.count(place => place.part == part) + @floor.count(loose => loose == part)
+      == @manual.steps.count(step => step.part == part)
+  }
+  claim every size: Screw {
+    @places.sum(place => place.screws.count(screw => screw == size))
+        + @saucer.count(screw => screw == size)
+      == @manual.steps.sum(step => if step.screw == size { step.holes } else { 0 })
+  }
+
+  // No piece is ever left hanging from one that isn't there, and no screw sits in thin air.
+  claim every at, step in @manual.steps {
+    every under in step.fixed_to { @places[at].part is none or @places[under].part is not none }
+  }
+  claim every place in @places { place.part is not none or place.screws.is_empty() }
+
+pub type Move =
+  | remove(StepIndex)     // Takes the piece off, along with its screws.
+  | fit(Part, StepIndex)  // Puts a loose piece on, and screws it down.
+  | turn(Part)            // Turns a loose piece around.
+  | unscrew(StepIndex)    // Takes a piece's screws out, and leaves it where it is.
+  | screw(StepIndex)      // Fills a piece's empty holes with the screws that the manual asks for.
+
+pub type Refusal =
+  | held_by(StepIndex)
+  | covered_by(StepIndex)
+  | needs(StepIndex)
+  | place_is_empty
+  | place_is_taken(Part)
+  | not_loose
+  | wrong_shape
+  | no_screws_in
+  | no_hole
+  | no_screw_fits
+
+// Opens the box, so that everything is loose.
+pub fn Cabinet.new(take manual: Manual) -> Cabinet {
+  var saucer = List<Screw>()
+  for at, step in manual.steps {
+    invariant every size: Screw {
+      saucer.count(screw => screw == size)
+        == manual.steps[..at].sum(done => if done.screw == size { done.holes } else { 0 })
+    }
+
+    saucer.append(List.filled(step.holes, step.screw))
+  }
+
+  places = List.filled(manual.steps.size, Place {})
+  floor = manual.steps.map(step => step.part)
+  Cabinet { manual, places, floor, saucer, backwards: Set() }
+}
+
+pub fn Cabinet.is_on(self, at: StepIndex) -> Bool { @places[at].part is not none }
+
+pub fn Cabinet.find(self, part: Part) -> StepIndex? {
+  @places.find_where(place => place.part == part)
+}
+
+// Returns a piece that holds this one in place, if there is one.
+pub fn Cabinet.holder(self, at: StepIndex) -> StepIndex? {
+  for other in at + 1..@places.size {
+    if @is_on(other) and @manual.steps[other].fixed_to.has(at) { return other }
+  }
+
+  none
+}
+
+// Returns a piece that hides this place's screws, unless there's some way to get at them.
+pub fn Cabinet.cover(self, at: StepIndex) -> StepIndex? {
+  claim (result is not none) == @is_covered(at)
+
+  behind = @manual.steps[at].behind
+  if behind.all(cover => @is_on(cover)) { behind.first() } else { none }
+}
+
+pub spec fn Cabinet.is_covered(self, at: Int) -> Bool {
+  @manual.steps[at].behind.size > 0
+    and every cover in @manual.steps[at].behind { @places[cover].part is not none }
+}
+
+// A screw needs a hole in the piece that lines up with one in its place. A twin may have too few,
+// and one hole misses if the piece is backwards.
+pub fn Cabinet.usable_holes(self, at: StepIndex) -> Int {
+  part = @places[at].part else return 0
+  min(@manual.step_for(part).holes, @manual.steps[at].holes) - Int(@backwards.has(part))
+}
+
+// Whether everything is as the manual says.
+pub fn Cabinet.is_right(self) -> Bool {
+  for at in 0..@places.size {
+    if not @is_step_right(at) { return false }
+  }
+
+  true
+}
+
+pub fn Cabinet.is_step_right(self, at: StepIndex) -> Bool {
+  step = @manual.steps[at]
+  @places[at].part == step.part
+    and not @backwards.has(step.part)
+    and @places[at].screws == List.filled(step.holes, step.screw)
+}
+
+pub fn Cabinet.apply(edit self, move: Move) {
+  claim @manual == old @manual
+  claim if fails { identical(self, old self) }
+
+  // A piece only comes off if nothing that was on is fixed to it.
+  claim every at, step in @manual.steps {
+    every under in step.fixed_to {
+      if (old self).is_on(at) { @places[under].part == (old @places)[under].part }
+    }
+  }
+
+  // Nothing in a covered joint changes.
+  claim every at, place in @places {
+    if (old self).is_covered(at) { place == (old @places)[at] }
+  }
+
+  match move {
+    :remove(at) => @remove(at)
+    :fit(part, at) => {
+      @put(part, at)
+      @tighten(at)
+    }
+    :turn(part) => @turn(part)
+    :unscrew(at) => {
+      @reach(at)
+      if @places[at].screws.is_empty() { fail Refusal.no_screws_in }
+      @empty_holes(at)
+    }
+    :screw(at) => {
+      @drive(at, @manual.steps[at].screw)
+      @tighten(at)
+    }
+  }
+}
+
+fn Cabinet.remove(edit self, at: StepIndex) {
+  if @holder(at) is some(holder) { fail Refusal.held_by(holder) }
+  @reach(at)
+  part = @places[at].part else fail Refusal.place_is_empty
+  @empty_holes(at)
+  @places[at].part = none
+  @floor.push(part)
+}
+
+// Puts a loose piece in a place, with no screws yet.
+pub fn Cabinet.put(edit self, part: Part, at: StepIndex) {
+  step = @manual.steps[at]
+  loose = @floor.find(part) else fail Refusal.not_loose
+  if not part.fits_place_of(step.part) { fail Refusal.wrong_shape }
+  if @places[at].part is some(other) { fail Refusal.place_is_taken(other) }
+  if step.fixed_to.first_where(under => not @is_on(under)) is some(gap) { fail Refusal.needs(gap) }
+  if @cover(at) is some(cover) { fail Refusal.covered_by(cover) }
+  @places[at].part = @floor.remove(loose)
+}
+
+pub fn Cabinet.turn(edit self, part: Part) {
+  if not @floor.has(part) { fail Refusal.not_loose }
+  if not @backwards.swap_remove(part) { @backwards.add(part) }
+}
+
+// Drives in one loose screw, of any size.
+pub fn Cabinet.drive(edit self, at: StepIndex, screw: Screw) {
+  @reach(at)
+  if @places[at].screws.size >= @usable_holes(at) { fail Refusal.no_hole }
+  loose = @saucer.find(screw) else fail Refusal.no_screw_fits
+  @places[at].screws.push(@saucer.remove(loose))
+}
+
+// Drives in the proper screws, until it runs out of holes or of screws.
+fn Cabinet.tighten(edit self, at: StepIndex) {
+  while @places[at].screws.size < @usable_holes(at) {
+    loose = @saucer.find(@manual.steps[at].screw) else return
+    @places[at].screws.push(@saucer.remove(loose))
+  }
+}
+
+fn Cabinet.empty_holes(edit self, at: StepIndex) {
+  @saucer.append(replace(edit @places[at].screws, []))
+}
+
+// Fails unless there's a piece here, and a screwdriver can get at it.
+fn Cabinet.reach(self, at: StepIndex) {
+  if not @is_on(at) { fail Refusal.place_is_empty }
+  if @cover(at) is some(cover) { fail Refusal.covered_by(cover) }
+}
