@@ -1,9 +1,4 @@
-import random
-
-fn manual_for(seed: Int) -> Manual {
-  var rng = random.new(seed)
-  invent(edit rng)
-}
+import ./samples { manual_for }
 
 test "every part but the base is fixed to something" (seed: Int) {
   for step in manual_for(seed).steps {

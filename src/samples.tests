@@ -1,5 +1,7 @@
-// A cabinet that's small enough to reason about by hand, for the tests to share.
+// Cabinets for the tests to share. The small one can be reasoned about by hand.
+import random
 import ./cabinet { Cabinet }
+import ./design
 import ./manual { Manual, Step }
 
 pub const base = 0
@@ -47,4 +49,9 @@ pub fn built_properly(manual: Manual) -> Cabinet {
   var cabinet = Cabinet.new(manual)
   for at, step in manual.steps { cabinet.apply(:fit(step.part, at)) }
   cabinet
+}
+
+pub fn manual_for(seed: Int) -> Manual {
+  var rng = random.new(seed)
+  design.invent(edit rng)
 }
