@@ -1,0 +1,93 @@
+// What the caller finds when he looks, pushes and counts. These functions get only the cabinet, and
+// are never told what the mistake was.
+import ./cabinet { Cabinet }
+import ./manual { StepIndex }
+import ./parts { Part, Screw }
+
+pub type Push =
+  | firm
+  | slack    // Its own joint gives.
+  | carried  // Its own joint is tight, but it's fixed to something that wobbles.
+
+pub type Joint =
+  | covered_by(StepIndex)
+  | open(screws: List<Screw>, empty_holes: Int, blind_holes: Int)  // A blind hole leads nowhere.
+
+pub fn push(cabinet: Cabinet, at: StepIndex) -> Push {
+  claim (result is :slack) == lacks_a_screw(cabinet, at)
+  claim (result is not :firm) == any weak in 0..cabinet.places.size {
+    rests_on(cabinet, at, weak) and lacks_a_screw(cabinet, weak)
+  }
+
+  // He's never sent looking for a fault in a cabinet that has none.
+  claim if cabinet.is_right() { result is :firm }
+
+  if is_slack(cabinet, at) { return :slack }
+  for weak in 0..cabinet.places.size {
+    if is_slack(cabinet, weak) and rides_on(cabinet, at, weak) { return :carried }
+  }
+
+  :firm
+}
+
+spec fn lacks_a_screw(cabinet: Cabinet, at: Int) -> Bool {
+  cabinet.places[at].screws.count(screw => screw == cabinet.manual.steps[at].screw)
+    < cabinet.manual.steps[at].holes
+}
+
+spec fn rests_on(cabinet: Cabinet, at: Int, other: Int) -> Bool {
+  decreases max(at, 0)
+
+  if not 0 <= at < cabinet.manual.steps.size { return false }
+  at == other or any under in cabinet.manual.steps[at].fixed_to {
+    under < at and rests_on(cabinet, under, other)
+  }
+}
+
+pub fn is_slack(cabinet: Cabinet, at: StepIndex) -> Bool {
+  step = cabinet.manual.steps[at]
+  cabinet.places[at].screws.count(screw => screw == step.screw) < step.holes
+}
+
+// Whether the first piece is the second, or is fixed to it, directly or through other pieces.
+pub fn rides_on(cabinet: Cabinet, at: StepIndex, other: StepIndex) -> Bool {
+  require at < cabinet.places.size
+  claim result == rests_on(cabinet, at, other)
+
+  if at == other { return true }
+  for under in cabinet.manual.steps[at].fixed_to {
+    if rides_on(cabinet, under, other) { return true }
+  }
+
+  false
+}
+
+pub fn inspect(cabinet: Cabinet, at: StepIndex) -> Joint {
+  claim (result is :covered_by(_)) == cabinet.is_covered(at)
+  claim if result is :open(screws, _, _) { screws == cabinet.places[at].screws }
+
+  if cabinet.cover(at) is some(cover) { return :covered_by(cover) }
+  place = cabinet.places[at]
+  holes = if place.part is some(part) { cabinet.manual.step_for(part).holes } else { 0 }
+  usable = cabinet.usable_holes(at)
+  :open(place.screws, usable - place.screws.size, holes - usable)
+}
+
+// Counts the installed screws of one size that he can see.
+pub fn visible_screws(cabinet: Cabinet, size: Screw) -> Int {
+  claim result == range_list(0, cabinet.places.size).sum(at => in_view(cabinet, at, size))
+
+  var total = 0
+  for at, place in cabinet.places {
+    invariant total == range_list(0, at).sum(done => in_view(cabinet, done, size))
+
+    if cabinet.cover(at) is none { total += place.screws.count(screw => screw == size) }
+  }
+
+  total
+}
+
+spec fn in_view(cabinet: Cabinet, at: Int, size: Screw) -> Int {
+  if not 0 <= at < cabinet.places.size or cabinet.is_covered(at) { return 0 }
+  cabinet.places[at].screws.count(screw => screw == size)
+}
