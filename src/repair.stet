@@ -48,6 +48,6 @@ fn best_from(cabinet: Cabinet, at: StepIndex, chosen: Set<StepIndex>) -> List<Mo
   if not needs_work or step.behind.is_empty() { return best_from(cabinet, at + 1, off) }
 
   // Taking off the fewest pieces isn't always best, since refitting a faulty one also mends it.
-  ways_in = step.behind.map(cover => best_from(cabinet, at + 1, off.union(Set.of([cover]))))
+  ways_in = step.behind.map(cover => best_from(cabinet, at + 1, Set.of([cover]).union(off)))
   ways_in.min_by(way => way.size) else panic("there's a way in for each cover")
 }

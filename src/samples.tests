@@ -3,6 +3,7 @@ import random
 import ./cabinet { Cabinet }
 import ./design
 import ./manual { Manual, Step }
+import ./puzzle { Puzzle }
 
 pub const base = 0
 pub const left = 1
@@ -54,4 +55,9 @@ pub fn built_properly(manual: Manual) -> Cabinet {
 pub fn manual_for(seed: Int) -> Manual {
   var rng = random.new(seed)
   design.invent(edit rng)
+}
+
+pub fn puzzle_for(seed: Int) -> Puzzle {
+  var rng = random.new(seed)
+  puzzle.deal(edit rng)
 }

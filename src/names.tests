@@ -1,0 +1,15 @@
+import random
+import ./samples { manual_for }
+
+test "every piece and size of screw has a name of its own" (seed: Int) {
+  var rng = random.new(seed)
+  manual = manual_for(seed)
+  names = Names.invent(edit rng, manual)
+  expect Set.of(manual.steps.map(step => names.piece(step.part))).size == manual.steps.size
+  expect Set.of(Screw.all.map(size => names.screw(size))).size == 3
+}
+
+test "each shape has enough names" {
+  shape = each(Shape.all)
+  expect names_for(shape).size >= Part.all.count(part => part.shape == shape)
+}

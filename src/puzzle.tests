@@ -1,0 +1,19 @@
+import ./samples { puzzle_for }
+
+test "the wobbles that he reports are real, and lead to every slack joint" (seed: Int) {
+  puzzle = puzzle_for(seed)
+  cabinet = puzzle.as_built
+  reported = puzzle.wobbles.map(part => cabinet.find(part) else panic("it's on"))
+  expect reported.all(at => symptoms.push(cabinet, at) != :firm)
+  for weak in 0..cabinet.places.size {
+    if symptoms.is_slack(cabinet, weak) {
+      expect reported.any(at => symptoms.rides_on(cabinet, at, weak))
+    }
+  }
+}
+
+test "all four kinds of mistake come up often" {
+  var counts = Map<Slip, Int>()
+  for seed in 0..200 { counts.increment(kind_of(puzzle_for(seed).mistake.slip)) }
+  expect counts.size == 4 and counts.values().all(count => count >= 30)
+}
