@@ -1,0 +1,136 @@
+// Turns a line that the player typed into a command.
+import ./manual { StepIndex }
+import ./parts { Part, Screw }
+import ./puzzle { Puzzle }
+
+// What the player does at the desk. The caller doesn't hear it.
+pub type Desk = help | manual | notes | hang_up | next | quit
+
+// What the player says down the line.
+pub type Request =
+  | look(Part)
+  | look_at_screws(Screw)
+  | push(Part)
+  | count(Part)
+  | count_screws
+  | remove(Part)
+  | fit(Part, StepIndex?)
+  | turn(Part)
+  | unscrew(Part)
+  | screw(Part)
+  | blame(StepIndex)
+  | jargon(Part)  // The player used the manual's name for a part.
+
+pub type Command = nothing | desk(Desk) | say(Request)
+
+pub type Unclear = unknown_verb | needs_piece | needs_step | unknown_name | ambiguous(List<Part>)
+
+type Verb = desk(Desk) | look | push | count | remove | fit | turn | unscrew | screw | blame
+
+table verb_for(word: Str) -> Verb? {
+  "help" or "h" or "?"                     => :desk(:help)
+  "manual" or "m" or "instructions"        => :desk(:manual)
+  "notes" or "n" or "names"                => :desk(:notes)
+  "hang" or "hangup"                       => :desk(:hang_up)
+  "next"                                   => :desk(:next)
+  "quit" or "q" or "exit"                  => :desk(:quit)
+  "look" or "l" or "describe" or "examine" => :look
+  "push" or "p" or "wiggle" or "shake"     => :push
+  "count" or "c"                           => :count
+  "remove" or "r" or "take"                => :remove
+  "fit" or "f" or "put" or "refit"         => :fit
+  "turn" or "t" or "flip"                  => :turn
+  "unscrew" or "u"                         => :unscrew
+  "screw" or "s" or "tighten"              => :screw
+  "blame" or "b"                           => :blame
+  else                                     => none
+}
+
+const filler: List<Text> = [
+  "the", "a", "at", "on", "off", "in", "into", "to", "of", "from", "back", "round", "around",
+  "over", "down", "up", "step", "one", "ones", "screw", "screws", "please",
+]
+
+pub fn parse(line: Str, puzzle: Puzzle) -> Command {
+  all_words = words_of(line)
+  [first, ..] = all_words[..] else return :nothing
+  verb = verb_for(first) else {
+    if all_words.size == 1 and first.to_int() is not none {
+      return :say(:blame(step(first, puzzle)))
+    }
+
+    fail Unclear.unknown_verb
+  }
+
+  words = without_filler(all_words[1..])
+  mentions_screws = all_words[1..].any(word => word == "screw" or word == "screws")
+  size = if mentions_screws and words.is_empty() {
+    puzzle.leftover
+  } else {
+    screw_named(words, puzzle)
+  }
+
+  match verb {
+    :desk(action) => :desk(action)
+    :blame => :say(:blame(step(words.join(" "), puzzle)))
+    :look if size is some(screw) => :say(:look_at_screws(screw))
+    :count if size is not none or words.is_empty() => :say(:count_screws)
+    :fit if words.last() is some(last) and last.to_int() is not none => {
+      at = step(last, puzzle)
+      about(words[..words.size - 1], puzzle, part => :fit(part, at))
+    }
+    :look => about(words, puzzle, part => :look(part))
+    :push => about(words, puzzle, part => :push(part))
+    :count => about(words, puzzle, part => :count(part))
+    :remove => about(words, puzzle, part => :remove(part))
+    :fit => about(words, puzzle, part => :fit(part, none))
+    :turn => about(words, puzzle, part => :turn(part))
+    :unscrew => about(words, puzzle, part => :unscrew(part))
+    :screw => about(words, puzzle, part => :screw(part))
+  }
+}
+
+// Makes a request about the piece that the words name. Any words of its name will do, as long as no
+// other name has them too.
+fn about(words: [Text], puzzle: Puzzle, request: fn(Part) -> Request) -> Command {
+  if words.is_empty() or screw_named(words, puzzle) is not none { fail Unclear.needs_piece }
+  names = puzzle.names
+  matches = names.parts().filter(part => has_all(names.piece(part), words))
+  exact = matches.first_where(part => without_filler(words_of(names.piece(part))) == words)
+  if exact is some(part) { return :say(request(part)) }
+  match matches[..] {
+    [part] => :say(request(part))
+    [] => {
+      part = Part.all.first_where(part => has_all(part.title, words)) else fail Unclear.unknown_name
+      :say(:jargon(part))
+    }
+    else => fail Unclear.ambiguous(matches)
+  }
+}
+
+fn screw_named(words: [Text], puzzle: Puzzle) -> Screw? {
+  if words.join("") is "leftover" | "spare" { return puzzle.leftover }
+  Screw.all.first_where(size => words.size == 1 and words[0] == puzzle.names.screw(size))
+}
+
+fn step(word: Str, puzzle: Puzzle) -> StepIndex {
+  number = word.to_int() else fail Unclear.needs_step
+  if not 1 <= number <= puzzle.as_built.manual.steps.size { fail Unclear.needs_step }
+  number - 1
+}
+
+fn words_of(text: Str) -> List<Text> {
+  text.lower_ascii()
+    .words()
+    .map(word => copy word.trim_chars(punctuation))
+    .filter(word => word != "")
+}
+
+const punctuation = ascii_set(".,!\"'")
+
+fn without_filler(words: [Text]) -> List<Text> { words.filter(word => not filler.has(word)) }
+
+fn has_all(name: Str, words: [Text]) -> Bool {
+  own = words_of(name)
+  words.all(word => own.has(word))
+}
