@@ -1,0 +1,146 @@
+// Puts what the caller finds into his own words. He never uses a name from the manual.
+import ./cabinet { Cabinet }
+import ./manual { StepIndex }
+import ./names { Names }
+import ./parts { Part, Screw, Shape }
+import ./puzzle { Puzzle }
+import ./symptoms
+
+// `turn` counts his answers so far, and keeps him from always saying things the same way.
+pub data Speaker { cabinet: read Cabinet, names: read Names, turn: Size }
+
+pub fn complaint(puzzle: Puzzle) -> Text {
+  wobbles = puzzle.wobbles.map(part => "{puzzle.names.piece(part)} wobbles")
+  "I've built your {puzzle.as_built.manual.title}, and you've put an extra screw in the box. One of "
+    + "the {puzzle.names.screw(puzzle.leftover)} ones. Also {wobbles.join(", and ")}. And before "
+    + "you ask, I did everything right. I didn't even need the instructions."
+}
+
+pub fn Speaker.look(self, part: Part) -> Text {
+  mark = if @cabinet.manual.step_for(part).mark is some(mark) {
+    ", with a {mark.words}"
+  } else {
+    ""
+  }
+
+  finish = finish_words(part.shape, @cabinet.backwards.has(part))
+  what = "{capitalized(@names.piece(part))}? It's {shape_words(part.shape)}{mark}."
+  at = @cabinet.find(part)
+    else return "{what} It's on the carpet, the same way round as it came off. {finish}"
+
+  step = @cabinet.manual.steps[at]
+  supports = step.fixed_to.map(under => @name_at(under)).sorted()
+  fixed = if supports.is_empty() { "" } else { ", fixed to {listed(supports)}" }
+  "{what} It's {step.part.position}{fixed}. {finish}"
+}
+
+pub fn Speaker.look_at_screws(self, size: Screw) -> Text {
+  "The {@names.screw(size)} ones? They're about as long as {length_words(size)}."
+}
+
+pub fn Speaker.push(self, part: Part) -> Text {
+  at = @cabinet.find(part) else return "I've pushed it along the carpet a bit. Did that help?"
+  match symptoms.push(@cabinet, at) {
+    :firm => @one_of([
+      "Solid as a rock. I told you.",
+      "Solid. You could park a car on that.",
+      "Doesn't budge. Solid workmanship, that is.",
+    ])
+    :slack => @one_of([
+      "Oh. That's loose right at its own screws. I expect it's meant to be.",
+      "It goes clonk. It's loose right at its own screws. Cheap wood, probably.",
+      "It's loose right at its own screws, but only when I touch it.",
+    ])
+    :carried => @one_of([
+      "It sways, but it's on tight. Something it's fixed to is moving with it.",
+      "It's on tight, and it still sways. Something it's fixed to is going too.",
+      "There goes my tea. It's on tight, mind. Something it's fixed to is swaying.",
+    ])
+  }
+}
+
+pub fn Speaker.count(self, part: Part) -> Text {
+  holes = @cabinet.manual.step_for(part).holes
+  at = @cabinet.find(part)
+    else return "It's got {holes} holes, and nothing in them. It's on the carpet."
+  @joint(at)
+}
+
+fn Speaker.joint(self, at: StepIndex) -> Text {
+  match symptoms.inspect(@cabinet, at) {
+    :covered_by(cover) => "I can't see its screws. {capitalized(@name_at(cover))} is in the way."
+    :open(screws, empty_holes, blind_holes) => {
+      var said = "It's got {@screws(screws)} in it."
+      if empty_holes > 0 {
+        said += " And {empty_holes.with_noun("empty hole", "empty holes")}, for ventilation I assume."
+      }
+
+      if blind_holes > 0 {
+        said += " And {blind_holes.with_noun("hole that lines", "holes that line")} up with nothing."
+      }
+
+      said
+    }
+  }
+}
+
+pub fn Speaker.count_screws(self) -> Text {
+  seen =
+    @names.sizes().map(size => "{symptoms.visible_screws(@cabinet, size)} {@names.screw(size)}")
+  "Hang on... In the cabinet, I can see {listed(seen)}. In the saucer, I've got {@screws(@cabinet.saucer)}."
+}
+
+pub fn Speaker.jargon(self, part: Part) -> Text {
+  @one_of([
+    "The \"{part.title}\"? Don't get technical with me.",
+    "There's nothing here that I'd call a \"{part.title}\".",
+    "\"{capitalized(part.title)}\"? In plain English, please.",
+  ])
+}
+
+// Returns words such as "2 shiny ones and 1 dark one".
+fn Speaker.screws(self, screws: [Screw]) -> Text {
+  groups = @names.sizes().filter(size => screws.has(size)).map(size => {
+    name = @names.screw(size)
+    screws.count(screw => screw == size).with_noun("{name} one", "{name} ones")
+  })
+
+  if groups.is_empty() { "no screws" } else { listed(groups) }
+}
+
+fn Speaker.name_at(self, at: StepIndex) -> Text {
+  @names.piece(@cabinet.places[at].part else panic("he only mentions pieces that are on"))
+}
+
+fn Speaker.one_of(self, choices: [Text]) -> Text { choices[@turn % choices.size] }
+
+table shape_words(shape: Shape) -> Str {
+  :frame       => "four bits of wood in a square"
+  :tall_board  => "a great tall bit of wood"
+  :flat_board  => "a wide, flat bit of wood"
+  :sheet       => "big and thin, hardly more than cardboard"
+  :stick       => "a skinny length of wood"
+  :metal_strip => "a long, straight bit of metal"
+  :bent_metal  => "a bit of metal with a kink in it"
+  :box         => "like a crate with no lid"
+}
+
+table finish_words(shape: Shape, is_backwards: Bool) -> Str {
+  :metal_strip or :bent_metal | false => "The writing on it is the right way up."
+  :metal_strip or :bent_metal | true  => "The writing on it is upside down. Foreign, I suppose."
+  _                           | false => "The smooth side is showing."
+  _                           | true  => "The rough side is showing. Rustic, I call it."
+}
+
+table length_words(size: Screw) -> Str {
+  :short  => "my fingernail"
+  :medium => "a paperclip"
+  :long   => "my whole thumb"
+}
+
+fn listed(items: [Text]) -> Text {
+  if items.size <= 1 { return items.join("") }
+  "{items[..items.size - 1].join(", ")} and {items[items.size - 1]}"
+}
+
+fn capitalized(words: Str) -> Text { "{words[..1].upper_ascii()}{words[1..]}" }
