@@ -1,7 +1,8 @@
 // One Screw Left Over: staff a furniture helpline, and find out which step the caller got wrong.
 import cli
-import random
-import ./puzzle
+import io
+import ./screen
+import ./shift { Shift }
 
 // Staff a furniture helpline.
 data Options {
@@ -10,9 +11,24 @@ data Options {
 
 Options is cli.Cli { call as "-c --call NUMBER" }
 
+// New calls get numbers that are short enough to pass on to a friend.
+const random_calls = 100_000
+
+fn play(first_call: u32) {
+  var shift = Shift(first_call), input = io.stdin()
+  Console.print("{screen.opening(shift.call)}\n")
+  while not shift.has_ended {
+    line = input.read_line() else break
+    reply = shift.handle(line.utf8_lossy())
+    if not reply.is_empty() { Console.print("{reply}\n") }
+  }
+}
+
 fn main() -> u8 {
   options = cli.read<Options>("one-screw") catch e { return cli.report(e) }
-  var rng = random.new(options.call else u32(Random.below(100_000)))
-  Console.print(puzzle.deal(edit rng).as_built.manual.page())
+  play(options.call else u32(Random.below(random_calls))) catch e {
+    return io.report(2, "one-screw: {e}")
+  }
+
   0
 }

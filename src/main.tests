@@ -15,3 +15,11 @@ test "a call's number has to be a number" with scenarios {
     expect run_command(each("--call x", "--call -1", "--call 4294967296")).exit_code == 2
   })
 }
+
+test "it answers each line until the player quits" with scenarios {
+  with_game(() => {
+    result = run_command("--call 7", input: "count\r\nquit\ncount\n")
+    expect result.exit_code == 0 and result.stderr == ""
+    expect result.stdout.count("In the saucer") == 1
+  })
+}

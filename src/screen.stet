@@ -1,0 +1,63 @@
+// What the player reads, apart from the manual and the caller's own words.
+import unicode/wrapping
+import ./call { Call, full_patience }
+import ./commands { Unclear }
+
+const width = 78
+
+pub const help = """
+  You have the manual. He has the cabinet, and his own names for its pieces.
+  Use his names. One word will do, as in "push bent" for the bent thing.
+
+  Ask him (each costs 1 patience):
+    look PIECE      what it's like, where it is, and what it's fixed to
+    look screw      how long the leftover is. His names for screws work too
+    push PIECE      whether it wobbles. A wobble spreads from a slack joint
+                    to everything that's fixed to that piece, and on from there
+    count PIECE     the screws in it, if he can see them
+    count           all the screws that he can see
+
+  Free: manual, help, quit. Most commands can be cut to their first letter.
+  """
+
+pub fn opening(call: Call) -> Text {
+  """
+    ==== Call {call.number} ====
+
+    {call.puzzle.as_built.manual.page()}
+
+    {spoken(call, call.greeting())}
+
+    {paragraph("Try \"look {call.puzzle.names.piece(call.puzzle.wobbles[0])}\", or \"help\".")}
+    {status(call)}
+    """
+}
+
+pub fn status(call: Call) -> Text {
+  meter = "#".repeat(call.patience) + ".".repeat(full_patience - call.patience)
+  "[patience {meter} {call.patience}]"
+}
+
+// Each line of `said` starts a new paragraph.
+pub fn spoken(call: Call, said: Str) -> Text {
+  said.lines().map(line => labeled("{call.caller.first_name}: ", line)).join("\n")
+}
+
+pub fn unclear(call: Call, problem: Unclear) -> Text {
+  names = call.puzzle.names
+  paragraph(match problem {
+    :unknown_verb => "That isn't a command. Try \"help\"."
+    :needs_piece => "Say which piece, by his name for it."
+    :needs_step => "Give a step from 1 to {call.puzzle.as_built.manual.steps.size}."
+    :unknown_name => "His names are: {names.parts().map(part => names.piece(part)).join(", ")}."
+    :ambiguous(parts) => "That could be {parts.map(part => names.piece(part)).join(" or ")}."
+  })
+}
+
+pub fn paragraph(text: Str) -> Text { labeled("", text) }
+
+// Wraps the text, and lines it up after the label.
+fn labeled(label: Str, text: Str) -> Text {
+  rows = wrapping.at_spaces(text, F64(width - label.size), word => F64(word.size))
+  "{label}{rows.join("\n{" ".repeat(label.size)}")}"
+}
