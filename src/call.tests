@@ -10,3 +10,45 @@ test "each question costs one patience, and he hangs up when it's gone" (number:
     expect said.count(line => line.contains(remark(call.caller, warning))) == 1
   }
 }
+
+// Says a move the way that a player has to, by naming the piece.
+fn request_for(move: Move, cabinet: Cabinet) -> Request {
+  match move {
+    :remove(at) => :remove(part_at(cabinet, at))
+    :fit(part, at) => :fit(part, at)
+    :turn(part) => :turn(part)
+    :unscrew(at) => :unscrew(part_at(cabinet, at))
+    :screw(at) => :screw(part_at(cabinet, at))
+  }
+}
+
+fn part_at(cabinet: Cabinet, at: StepIndex) -> Part {
+  cabinet.places[at].part else panic("it's on")
+}
+
+test "he can be talked through the best repair, even with his last patience" (number: u32) {
+  var call = Call(number), said = ""
+  moves = copy call.puzzle.best_repair
+  while call.patience > moves.size { _ = call.hear(:count_screws) }
+  for move in moves { said = call.hear(request_for(move, call.cabinet)) }
+  expect call.cabinet.is_right() and call.moves_made == moves.size and call.stage != :talking
+  expect said.contains("wobbl") and not said.contains(remark(call.caller, :gone))
+}
+
+test "a refusal costs patience, but isn't a move" (number: u32) {
+  var call = Call(number)
+  expect call.hear(:remove(:base_frame)).contains("is holding it in place")
+  expect call.hear(:screw(:left_side)).contains("is in the way")
+  expect call.hear(:fit(:kick_board, none)).contains("take it off first")
+  expect call.patience == full_patience - 3 and call.moves_made == 0
+  expect call.cabinet == call.puzzle.as_built
+}
+
+test "a piece goes back where it came from" {
+  var call = Call(7)
+  _ = call.hear(:remove(:kick_board))
+  expect call.hear(:remove(:kick_board)).contains("on the carpet")
+  expect call.hear(:fit(:kick_board, 0)).contains("It doesn't go there")
+  expect call.hear(:fit(:kick_board, none)).contains("I've still got 1 ")
+  expect call.cabinet.find(:kick_board) == 12 and call.moves_made == 2
+}

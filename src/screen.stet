@@ -17,6 +17,14 @@ pub const help = """
     count PIECE     the screws in it, if he can see them
     count           all the screws that he can see
 
+  Talk him through it (each costs 1 patience, and is a move if he can do it):
+    remove PIECE    take it off, with its screws
+    turn PIECE      turn it around, once it's off
+    fit PIECE       put it back, with the right screws. To put it in the place
+                    of step 7 instead, say "fit PIECE at 7"
+    unscrew PIECE   take its screws out, and leave it where it is
+    screw PIECE     fill its empty holes with the right screws
+
   Free: manual, help, quit. Most commands can be cut to their first letter.
   """
 
@@ -35,7 +43,7 @@ pub fn opening(call: Call) -> Text {
 
 pub fn status(call: Call) -> Text {
   meter = "#".repeat(call.patience) + ".".repeat(full_patience - call.patience)
-  "[patience {meter} {call.patience}]"
+  "[patience {meter} {call.patience}, moves {call.moves_made}]"
 }
 
 // Each line of `said` starts a new paragraph.

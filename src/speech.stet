@@ -1,5 +1,5 @@
 // Puts what the caller finds into his own words. He never uses a name from the manual.
-import ./cabinet { Cabinet }
+import ./cabinet { Cabinet, Move, Refusal }
 import ./manual { StepIndex }
 import ./names { Names }
 import ./parts { Part, Screw, Shape }
@@ -95,6 +95,48 @@ pub fn Speaker.jargon(self, part: Part) -> Text {
     "The \"{part.title}\"? Don't get technical with me.",
     "There's nothing here that I'd call a \"{part.title}\".",
     "\"{capitalized(part.title)}\"? In plain English, please.",
+  ])
+}
+
+// Describes a move that he has just made. `came_out` has the screws that it freed.
+pub fn Speaker.done(self, move: Move, came_out: [Screw]) -> Text {
+  match move {
+    :remove(_) => {
+      effort = @one_of(["Hnnngh. It's off", "It's off, under protest", "Mind the lamp... It's off"])
+      "{effort}, and {@screws(came_out)} came out of it."
+    }
+    :unscrew(_) => "Done. That's {@screws(came_out)} back in the saucer."
+    :turn(part) => "Turned. {finish_words(part.shape, @cabinet.backwards.has(part))}"
+    :fit(_, at) => "{@one_of(["On it goes.", "Left a bit... There.", "Ow. It's on."])} {@joint(at)}"
+    :screw(at) => "Righty tighty... {@joint(at)}"
+  }
+}
+
+pub fn Speaker.refuse(self, refusal: Refusal) -> Text {
+  match refusal {
+    :held_by(holder) => "It won't come. {capitalized(@name_at(holder))} is holding it in place."
+    :covered_by(cover) =>
+      "I can't get the screwdriver in. {capitalized(@name_at(cover))} is in the way."
+    :needs(_) => "Fix it to what, the air? Something else has to go on first."
+    :place_is_empty => "It isn't on the cabinet. It's here on the carpet."
+    :place_is_taken(other) => "There's no room. {capitalized(@names.piece(other))} is there."
+    :not_loose => "It's on the cabinet. I'd have to take it off first."
+    :wrong_shape => "It doesn't go there. Even I can see that."
+    :no_screws_in => "There aren't any screws in it."
+    :no_hole => "There's nowhere for a screw to go. Every hole that lines up is full."
+    :no_screw_fits => "There's a hole, but nothing in the saucer is the right size for it."
+  }
+}
+
+pub fn Speaker.verdict(self) -> Text {
+  if not @cabinet.is_right() {
+    return "So that's every piece on, and I've still got {@screws(@cabinet.saucer)} in the saucer."
+  }
+
+  @one_of([
+    "Hold on. The saucer's empty, and nothing wobbles! It must have just needed to settle.",
+    "No wobble, and no screws left! Well, I'd have got there myself in a minute.",
+    "It's stopped wobbling, and the saucer's empty! You should put that in the instructions.",
   ])
 }
 
