@@ -12,7 +12,19 @@ import ./speech { Speaker }
 pub const full_patience = 24
 pub type Patience = Int where 0 <= it <= full_patience
 
-pub type Stage = talking | over
+// He loses this much patience if he's blamed for a step that he got right, and gains it, once, when
+// he sees that the player knows what he did.
+pub const blame_stake = 3
+
+pub type Stage =
+  | talking
+  | logging  // The cabinet is fixed, but the player has yet to name the step.
+  | over
+
+type Guilt =
+  | guilty
+  | knock_on  // The step went wrong because of the mistake in an earlier one.
+  | innocent
 
 pub type Call {
   pub readonly number: u32,
@@ -22,6 +34,8 @@ pub type Call {
   pub readonly stage: Stage = :talking,
   pub readonly patience: Patience = full_patience,
   pub readonly moves_made: Size = 0,
+  pub readonly is_step_named: Bool = false,
+  pub readonly has_accused_falsely: Bool = false,
   came_from: Map<Part, StepIndex> = Map(),
   turn: Size = 0,
 }
@@ -42,17 +56,62 @@ pub fn Call.hear(edit self, request: Request) -> Text {
   require @stage == :talking
 
   mood_before = mood(@patience)
+  patience_before = @patience
+  cost = @cost(request)
   var said = @answer(request) catch refusal { @speaker().refuse(refusal) }
   @turn += 1
-  @patience -= 1
+  @patience = (@patience - cost).clamp(0, full_patience)
   if @cabinet.is_right() {
-    @stage = :over
+    @stage = if @is_step_named { :over } else { :logging }
     return said
   }
 
   if @patience == 0 { @stage = :over }
-  if mood(@patience) != mood_before { said += "\n{remark(@caller, mood(@patience))}" }
+  if @patience < patience_before and mood(@patience) != mood_before {
+    said += "\n{remark(@caller, mood(@patience))}"
+  }
+
   said
+}
+
+// The player gets one try at the step for the log, with no help from the caller.
+pub fn Call.log_step(edit self, at: StepIndex) {
+  require @stage == :logging
+
+  @is_step_named = @judge(at) == :guilty
+  @stage = :over
+}
+
+pub fn Call.hang_up(edit self) { @stage = :over }
+
+fn Call.cost(self, request: Request) -> Int {
+  :blame(at) = request else return 1
+  match @judge(at) {
+    :guilty if not @is_step_named => -blame_stake
+    :guilty | :knock_on => 1
+    :innocent => blame_stake
+  }
+}
+
+// This goes by the cabinet as he built it, whatever has been done to it since.
+fn Call.judge(self, at: StepIndex) -> Guilt {
+  if at == @puzzle.mistake.at { return :guilty }
+  if @puzzle.as_built.is_step_right(at) { :innocent } else { :knock_on }
+}
+
+fn Call.blame(edit self, at: StepIndex) -> Text {
+  match @judge(at) {
+    :guilty if @is_step_named => "Yes, all right. No need to go on about it."
+    :guilty => {
+      @is_step_named = true
+      speech.confession(@puzzle.mistake.slip)
+    }
+    :knock_on => "That one did put up a fight. But things felt funny before I ever got to it."
+    :innocent => {
+      @has_accused_falsely = true
+      "Read it out? ...No. That's exactly what I did. How dare you."
+    }
+  }
 }
 
 fn Call.answer(edit self, request: Request) -> Text {
@@ -73,7 +132,7 @@ fn Call.answer(edit self, request: Request) -> Text {
     :turn(part) => @make(:turn(part))
     :unscrew(part) => @make(:unscrew(@place_of(part)))
     :screw(part) => @make(:screw(@place_of(part)))
-    :blame(_) => "I did everything right."
+    :blame(at) => @blame(at)
   }
 }
 

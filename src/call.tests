@@ -52,3 +52,24 @@ test "a piece goes back where it came from" {
   expect call.hear(:fit(:kick_board, none)).contains("I've still got 1 ")
   expect call.cabinet.find(:kick_board) == 12 and call.moves_made == 2
 }
+
+test "naming the step wins back patience, but only once" (number: u32) {
+  var call = Call(number)
+  for _ in 0..5 { _ = call.hear(:count_screws) }
+  _ = call.hear(:blame(call.puzzle.mistake.at))
+  expect call.is_step_named and call.patience == 22
+  _ = call.hear(:blame(call.puzzle.mistake.at))
+  expect call.patience == 21 and not call.has_accused_falsely
+}
+
+test "he only takes offense at being blamed for a step that he got right" (number: u32) {
+  dealt = Call(number)
+  for at in 0..dealt.cabinet.places.size {
+    if at == dealt.puzzle.mistake.at { continue }
+    var call = copy dealt
+    _ = call.hear(:blame(at))
+    was_right = dealt.cabinet.is_step_right(at)
+    expect not call.is_step_named and call.has_accused_falsely == was_right
+    expect call.patience == if was_right { 21 } else { 23 }
+  }
+}

@@ -1,6 +1,6 @@
 // What the player reads, apart from the manual and the caller's own words.
 import unicode/wrapping
-import ./call { Call, full_patience }
+import ./call { Call, blame_stake, full_patience }
 import ./commands { Unclear }
 
 const width = 78
@@ -25,7 +25,11 @@ pub const help = """
     unscrew PIECE   take its screws out, and leave it where it is
     screw PIECE     fill its empty holes with the right screws
 
-  Free: manual, help, quit. Most commands can be cut to their first letter.
+  Tell him where he went wrong:
+    blame STEP      wins back {blame_stake} patience if you're right, or else costs {blame_stake}
+
+  Free: manual, help, hang up, next (once a call is over), quit.
+  Most commands can be cut to their first letter.
   """
 
 pub fn opening(call: Call) -> Text {
@@ -65,7 +69,7 @@ pub fn unclear(call: Call, problem: Unclear) -> Text {
 pub fn paragraph(text: Str) -> Text { labeled("", text) }
 
 // Wraps the text, and lines it up after the label.
-fn labeled(label: Str, text: Str) -> Text {
+pub fn labeled(label: Str, text: Str) -> Text {
   rows = wrapping.at_spaces(text, F64(width - label.size), word => F64(word.size))
   "{label}{rows.join("\n{" ".repeat(label.size)}")}"
 }

@@ -1,9 +1,18 @@
 // The player's desk. It takes each line that's typed, and returns what to print.
 import ./call { Call }
 import ./commands { Desk, Request }
+import ./report
 import ./screen
 
-pub type Shift { pub readonly call: Call, pub readonly has_ended: Bool = false }
+pub type Shift {
+  pub readonly call: Call,
+  pub readonly has_ended: Bool = false,
+  calls_finished: Size = 0,
+  stars: Size = 0,
+}
+
+const log_question = "For the call log: which step did he first get wrong? Type its number."
+const what_next = "Type \"next\" for another call, or \"quit\"."
 
 pub fn Shift.new(first_call: u32) -> Shift { Shift { call: Call(first_call) } }
 
@@ -23,15 +32,50 @@ fn Shift.at_desk(edit self, action: Desk) -> Text {
   match action {
     :help => screen.help
     :manual => @call.puzzle.as_built.manual.page()
-    else => {
+    :notes => ""
+    :hang_up if @call.stage == :over => what_next
+    :hang_up => {
+      @call.hang_up()
+      @finish_call()
+    }
+    :next if @call.stage != :over => "This call isn't over. To give up on it, type \"hang up\"."
+    :next => {
+      @call = Call(@call.number +% 1)
+      screen.opening(@call)
+    }
+    :quit => {
       @has_ended = true
-      "You take off the headset."
+      "You take off the headset. {@tally()}"
     }
   }
 }
 
 fn Shift.say(edit self, request: Request) -> Text {
-  said = @call.hear(request)
-  @has_ended = @call.stage == :over
-  "{screen.spoken(@call, said)}\n{screen.status(@call)}"
+  match @call.stage {
+    :talking => {
+      said = @call.hear(request)
+      reply = "{screen.spoken(@call, said)}\n{screen.status(@call)}"
+      match @call.stage {
+        :talking => reply
+        :logging => "{reply}\n\n{log_question}"
+        :over => "{reply}\n\n{@finish_call()}"
+      }
+    }
+    :logging => {
+      :blame(at) = request else return log_question
+      @call.log_step(at)
+      @finish_call()
+    }
+    :over => "The line is dead. {what_next}"
+  }
+}
+
+fn Shift.finish_call(edit self) -> Text {
+  @calls_finished += 1
+  @stars += report.stars(@call)
+  "{report.page(@call)}\n\n{@tally()} {what_next}"
+}
+
+fn Shift.tally(self) -> Text {
+  "{@stars.with_noun("star", "stars")} from {@calls_finished.with_noun("call", "calls")}."
 }

@@ -1,6 +1,7 @@
 // Puts what the caller finds into his own words. He never uses a name from the manual.
 import ./cabinet { Cabinet, Move, Refusal }
 import ./manual { StepIndex }
+import ./mistakes { Slip }
 import ./names { Names }
 import ./parts { Part, Screw, Shape }
 import ./puzzle { Puzzle }
@@ -14,6 +15,13 @@ pub fn complaint(puzzle: Puzzle) -> Text {
   "I've built your {puzzle.as_built.manual.title}, and you've put an extra screw in the box. One of "
     + "the {puzzle.names.screw(puzzle.leftover)} ones. Also {wobbles.join(", and ")}. And before "
     + "you ask, I did everything right. I didn't even need the instructions."
+}
+
+pub table confession(slip: Slip) -> Str {
+  :skipped_screw    => "Read it out? ...Ah. That may be when the phone rang. Go on, I'm listening."
+  :backwards        => "Read it out? ...It has a FRONT? Well, nobody said. Go on, I'm listening."
+  :swapped_twins    => "Read it out? ...You mean those two are different? Go on, I'm listening."
+  :shorter_screw(_) => "Read it out? ...Well, a screw's a screw, I thought. Go on, I'm listening."
 }
 
 pub fn Speaker.look(self, part: Part) -> Text {
