@@ -5,6 +5,7 @@ import ./callers { Caller, mood, remark }
 import ./commands { Request }
 import ./design { pick }
 import ./manual { StepIndex }
+import ./notepad { Notepad }
 import ./parts { Part }
 import ./puzzle { Puzzle }
 import ./speech { Speaker }
@@ -36,6 +37,7 @@ pub type Call {
   pub readonly moves_made: Size = 0,
   pub readonly is_step_named: Bool = false,
   pub readonly has_accused_falsely: Bool = false,
+  pub readonly notepad: Notepad = Notepad(),
   came_from: Map<Part, StepIndex> = Map(),
   turn: Size = 0,
 }
@@ -116,9 +118,15 @@ fn Call.blame(edit self, at: StepIndex) -> Text {
 
 fn Call.answer(edit self, request: Request) -> Text {
   match request {
-    :look(part) => @speaker().look(part)
+    :look(part) => {
+      @notepad.note_look(part, @cabinet)
+      @speaker().look(part)
+    }
     :look_at_screws(size) => @speaker().look_at_screws(size)
-    :push(part) => @speaker().push(part)
+    :push(part) => {
+      @notepad.note_push(part, @cabinet)
+      @speaker().push(part)
+    }
     :count(part) => @speaker().count(part)
     :count_screws => @speaker().count_screws()
     :jargon(part) => @speaker().jargon(part)
@@ -148,6 +156,7 @@ fn Call.make(edit self, move: Move) -> Text {
 
   @cabinet.apply(move)
   @moves_made += 1
+  @notepad.note_move(@cabinet)
   said = @speaker().done(move, came_out)
   looks_finished = @cabinet.floor.is_empty() and @cabinet.saucer.size <= 1
   if looks_finished { "{said}\n{@speaker().verdict()}" } else { said }

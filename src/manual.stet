@@ -18,6 +18,10 @@ pub data Step {
   behind: List<StepIndex>,    // Its screws are covered while all of these are on, if there are any.
 }
 
+pub fn Step.looks(self) -> Text {
+  if @mark is some(mark) { "{@part.shape.words}, {mark.words}" } else { @part.shape.words }
+}
+
 // Since a part is fixed to earlier ones and covered by later ones, a cabinet can always be built in
 // order, and taken apart in reverse.
 pub data Manual { title: Text, steps: List<Step> }
@@ -42,11 +46,10 @@ pub fn Manual.screw_count(self, screw: Screw) -> Int {
 pub fn Manual.page(self) -> Text {
   var rows: List<List<Text>> = [["Step", "Part", "Looks like", "Screws", "Fixed to", "Behind"]]
   for at, step in @steps {
-    mark = if step.mark is some(mark) { ", {mark.words}" } else { "" }
     rows.push([
       "{at + 1}",
       step.part.title,
-      "{step.part.shape.words}{mark}",
+      step.looks(),
       "{step.holes} x {step.screw.millimeters} mm",
       step_numbers(step.fixed_to, ", "),
       step_numbers(step.behind, " or "),

@@ -6,15 +6,15 @@ pub table Screw | millimeters: Int {
   long          | 50
 }
 
-pub table Shape | words: Str {
-  frame         | "square frame"
-  tall_board    | "tall board"
-  flat_board    | "flat board"
-  sheet         | "thin sheet"
-  stick         | "wooden bar"
-  metal_strip   | "metal strip"
-  bent_metal    | "bent metal"
-  box           | "open box"
+pub table Shape | words: Str     | is_metal: Bool {
+  frame         | "square frame" | false
+  tall_board    | "tall board"   | false
+  flat_board    | "flat board"   | false
+  sheet         | "thin sheet"   | false
+  stick         | "wooden bar"   | false
+  metal_strip   | "metal strip"  | true
+  bent_metal    | "bent metal"   | true
+  box           | "open box"     | false
 }
 
 // The parts are in the order of assembly. `position` is where each one belongs, in the words of

@@ -28,7 +28,8 @@ pub const help = """
   Tell him where he went wrong:
     blame STEP      wins back {blame_stake} patience if you're right, or else costs {blame_stake}
 
-  Free: manual, help, hang up, next (once a call is over), quit.
+  Free: notes (his names, and what you've learned), manual, help,
+  hang up, next (once a call is over), quit.
   Most commands can be cut to their first letter.
   """
 
@@ -40,7 +41,7 @@ pub fn opening(call: Call) -> Text {
 
     {spoken(call, call.greeting())}
 
-    {paragraph("Try \"look {call.puzzle.names.piece(call.puzzle.wobbles[0])}\", or \"help\".")}
+    {paragraph("Try \"look at {call.puzzle.names.piece(call.puzzle.wobbles[0])}\", \"notes\" or \"help\".")}
     {status(call)}
     """
 }
@@ -53,6 +54,16 @@ pub fn status(call: Call) -> Text {
 // Each line of `said` starts a new paragraph.
 pub fn spoken(call: Call, said: Str) -> Text {
   said.lines().map(line => labeled("{call.caller.first_name}: ", line)).join("\n")
+}
+
+pub fn notes(call: Call) -> Text {
+  names = call.puzzle.names
+  var lines = names.parts().map(
+    part => labeled("  {names.piece(part)}".pad_end(25), call.notepad.about(part, call.cabinet))
+  )
+  screws = names.sizes().map(size => names.screw(size)).join(", ")
+  lines.push("He calls the screws {screws}. The leftover was {names.screw(call.puzzle.leftover)}.")
+  lines.join("\n")
 }
 
 pub fn unclear(call: Call, problem: Unclear) -> Text {
@@ -69,7 +80,7 @@ pub fn unclear(call: Call, problem: Unclear) -> Text {
 pub fn paragraph(text: Str) -> Text { labeled("", text) }
 
 // Wraps the text, and lines it up after the label.
-pub fn labeled(label: Str, text: Str) -> Text {
+fn labeled(label: Str, text: Str) -> Text {
   rows = wrapping.at_spaces(text, F64(width - label.size), word => F64(word.size))
   "{label}{rows.join("\n{" ".repeat(label.size)}")}"
 }

@@ -32,7 +32,7 @@ fn Shift.at_desk(edit self, action: Desk) -> Text {
   match action {
     :help => screen.help
     :manual => @call.puzzle.as_built.manual.page()
-    :notes => ""
+    :notes => screen.notes(@call)
     :hang_up if @call.stage == :over => what_next
     :hang_up => {
       @call.hang_up()

@@ -1,6 +1,6 @@
 test "only what the caller hears costs patience" {
   var shift = Shift(7)
-  for line in ["", "help", "manual", "dance", "push giraffe", "push", "blame 99"] {
+  for line in ["", "help", "manual", "notes", "dance", "push giraffe", "push", "blame 99"] {
     _ = shift.handle(line)
   }
 
@@ -57,4 +57,14 @@ test "a shift goes from call to call, and scores each once" {
   expect type_all(edit shift, List.filled(24, "count")).contains("Call 0 is over")
   expect shift.handle("quit") == "You take off the headset. 1 star from 2 calls."
   expect shift.has_ended
+}
+
+test "the notes start blank, and keep up with what he has said" {
+  var shift = Shift(7)
+  expect shift.handle("notes").count(" ?\n") == 14
+  name = copy shift.call.puzzle.names.piece(:kick_board)
+  asked = type_all(edit shift, ["look {name}", "push {name}", "notes"])
+  expect asked.contains("solid; wooden bar; along the front") and asked.count(" ?\n") == 13
+  moved = type_all(edit shift, ["remove {name}", "turn {name}", "notes"])
+  expect moved.contains("OFF; wooden bar; rough side showing") and not moved.contains("solid")
 }

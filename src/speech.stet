@@ -31,7 +31,7 @@ pub fn Speaker.look(self, part: Part) -> Text {
     ""
   }
 
-  finish = finish_words(part.shape, @cabinet.backwards.has(part))
+  finish = finish_words(part.shape.is_metal, @cabinet.backwards.has(part))
   what = "{capitalized(@names.piece(part))}? It's {shape_words(part.shape)}{mark}."
   at = @cabinet.find(part)
     else return "{what} It's on the carpet, the same way round as it came off. {finish}"
@@ -114,7 +114,7 @@ pub fn Speaker.done(self, move: Move, came_out: [Screw]) -> Text {
       "{effort}, and {@screws(came_out)} came out of it."
     }
     :unscrew(_) => "Done. That's {@screws(came_out)} back in the saucer."
-    :turn(part) => "Turned. {finish_words(part.shape, @cabinet.backwards.has(part))}"
+    :turn(part) => "Turned. {finish_words(part.shape.is_metal, @cabinet.backwards.has(part))}"
     :fit(_, at) => "{@one_of(["On it goes.", "Left a bit... There.", "Ow. It's on."])} {@joint(at)}"
     :screw(at) => "Righty tighty... {@joint(at)}"
   }
@@ -175,11 +175,11 @@ table shape_words(shape: Shape) -> Str {
   :box         => "like a crate with no lid"
 }
 
-table finish_words(shape: Shape, is_backwards: Bool) -> Str {
-  :metal_strip or :bent_metal | false => "The writing on it is the right way up."
-  :metal_strip or :bent_metal | true  => "The writing on it is upside down. Foreign, I suppose."
-  _                           | false => "The smooth side is showing."
-  _                           | true  => "The rough side is showing. Rustic, I call it."
+table finish_words(is_metal: Bool, is_backwards: Bool) -> Str {
+  true  | false => "The writing on it is the right way up."
+  true  | true  => "The writing on it is upside down. Foreign, I suppose."
+  false | false => "The smooth side is showing."
+  false | true  => "The rough side is showing. Rustic, I call it."
 }
 
 table length_words(size: Screw) -> Str {
