@@ -10,7 +10,7 @@ import ./parts { Part }
 import ./puzzle { Puzzle }
 import ./speech { Speaker }
 
-pub const full_patience = 24
+pub const full_patience = 30
 pub type Patience = Int where 0 <= it <= full_patience
 
 // He loses this much patience if he's blamed for a step that he got right, and gains it, once, when

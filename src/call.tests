@@ -57,9 +57,9 @@ test "naming the step wins back patience, but only once" (number: u32) {
   var call = Call(number)
   for _ in 0..5 { _ = call.hear(:count_screws) }
   _ = call.hear(:blame(call.puzzle.mistake.at))
-  expect call.is_step_named and call.patience == 22
+  expect call.is_step_named and call.patience == 28
   _ = call.hear(:blame(call.puzzle.mistake.at))
-  expect call.patience == 21 and not call.has_accused_falsely
+  expect call.patience == 27 and not call.has_accused_falsely
 }
 
 test "he only takes offense at being blamed for a step that he got right" (number: u32) {
@@ -70,6 +70,6 @@ test "he only takes offense at being blamed for a step that he got right" (numbe
     _ = call.hear(:blame(at))
     was_right = dealt.cabinet.is_step_right(at)
     expect not call.is_step_named and call.has_accused_falsely == was_right
-    expect call.patience == if was_right { 21 } else { 23 }
+    expect call.patience == if was_right { 27 } else { 29 }
   }
 }

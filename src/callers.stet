@@ -11,11 +11,11 @@ pub table Caller | first_name: Str {
 pub type Mood = calm | restless | cross | leaving | gone
 
 pub table mood(patience: Int) -> Mood {
-  0      => :gone
-  1..=3  => :leaving
-  4..=8  => :cross
-  9..=15 => :restless
-  else   => :calm
+  0       => :gone
+  1..=4   => :leaving
+  5..=11  => :cross
+  12..=20 => :restless
+  else    => :calm
 }
 
 // What he says as a mood comes over him.

@@ -20,6 +20,6 @@ test "it answers each line until the player quits" with scenarios {
   with_game(() => {
     result = run_command("--call 7", input: "count\r\nquit\ncount\n")
     expect result.exit_code == 0 and result.stderr == ""
-    expect result.stdout.count("In the saucer") == 1
+    expect result.stdout.count("Hang on...") == 1
   })
 }

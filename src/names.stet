@@ -6,7 +6,7 @@ import ./parts { Part, Screw, Shape }
 pub type Names { pieces: Map<Part, Text>, screws: Map<Screw, Text> }
 
 // These give nothing away.
-const vague_names: List<Text> = [
+pub const vague_names: List<Text> = [
   "Gerald",
   "the whatsit",
   "the one I dropped",
@@ -21,7 +21,7 @@ const vague_names: List<Text> = [
 const screw_names: List<Text> = ["shiny", "pointy", "dark", "twirly", "brassy", "greasy", "posh"]
 
 // A shape has at least as many names as a cabinet has pieces of that shape.
-fn names_for(shape: Shape) -> List<Text> {
+pub fn names_for(shape: Shape) -> List<Text> {
   match shape {
     :frame => ["the square job", "the sandpit", "the raft"]
     :tall_board => ["the long plank", "the other long plank", "the surfboard", "the monolith"]

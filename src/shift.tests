@@ -4,9 +4,9 @@ test "only what the caller hears costs patience" {
     _ = shift.handle(line)
   }
 
-  expect shift.call.patience == 24
+  expect shift.call.patience == 30
   expect shift.handle("push the left side").contains("Don't get technical")
-  expect shift.call.patience == 23
+  expect shift.call.patience == 29
 }
 
 // Gives up on a call, and reads the repair off the report.
@@ -54,7 +54,7 @@ test "a shift goes from call to call, and scores each once" {
   _ = type_all(edit shift, ["blame {shift.call.puzzle.mistake.at + 1}", "hang up", "hang up"])
   expect shift.handle("count").starts_with("The line is dead.")
   expect shift.handle("next").starts_with("==== Call 0 ====")
-  expect type_all(edit shift, List.filled(24, "count")).contains("Call 0 is over")
+  expect type_all(edit shift, List.filled(30, "count")).contains("Call 0 is over")
   expect shift.handle("quit") == "You take off the headset. 1 star from 2 calls."
   expect shift.has_ended
 }

@@ -1,0 +1,133 @@
+// A player with no inside knowledge. It reads the manual and the replies, and types lines. It
+// doesn't plan its route, but takes off whatever the caller says is in the way.
+import ./manual { Manual }
+import ./names
+import ./shift { Shift }
+
+type Suspect { name: Text, at: Size, is_backwards: Bool, is_twin: Bool }
+
+type Detective {
+  shift: Shift,
+  manual: Manual,
+  nicknames: List<Text>,
+  pushed: Set<Text> = Set(),
+  suspects: List<Suspect> = [],
+  taken_off: List<Text> = [],
+  transcript: Text = "",
+}
+
+fn Detective.say(edit self, line: Str) -> Text {
+  reply = @shift.handle(line)
+  @transcript += "> {line}\n{reply}\n"
+  if reply.contains("The line is dead") { panic("he hung up:\n{@transcript}") }
+  reply.words().list().join(" ")
+}
+
+fn Detective.names_in(self, said: Str) -> List<Text> {
+  @nicknames.filter(name => said.lower_ascii().contains(name.lower_ascii()))
+}
+
+fn Detective.place_in(self, seen: Str) -> Size {
+  @manual.steps.find_where(step => seen.contains(step.part.position)) else panic("{seen}")
+}
+
+// Follows a wobble down to its slack joint, and returns false if this piece is solid.
+fn Detective.follow(edit self, name: Str) -> Bool {
+  if @pushed.has(name) { return true }
+  felt = @say("push {name}")
+  if felt.contains("Solid") { return false }
+  @pushed.add(name)
+  seen = @say("look {name}")
+  if felt.contains("its own screws") {
+    at = @place_in(seen)
+    is_twin = @manual.steps[at].mark is some(mark) and not seen.contains("with a {mark.words}")
+    is_backwards = seen.contains("rough side") or seen.contains("upside down")
+    @suspects.push(Suspect { name, at, is_backwards, is_twin })
+    return true
+  }
+
+  supports = @names_in(seen).filter(other => other != name)
+  if supports.any(support => @pushed.has(support)) { return true }
+  for support in supports {
+    if @follow(support) { return true }
+  }
+
+  panic("the wobble came from nowhere:\n{@transcript}")
+}
+
+fn Detective.insist(edit self, line: Str) {
+  loop {
+    reply = @say(line)
+    (before, _) = reply.cut_text("[patience")
+    if not before.contains("is holding it") and not before.contains("is in the way") { return }
+    blocker = @names_in(before)[0]
+    @take_off(blocker)
+  }
+}
+
+fn Detective.take_off(edit self, name: Str) {
+  if @taken_off.has(name) { return }
+  @insist("remove {name}")
+  @taken_off.push(name)
+}
+
+// Tries the names that suit the shape first, and then those that suit no shape.
+fn Detective.find_name(edit self, at: Size) -> Text {
+  fitting = names.names_for(@manual.steps[at].part.shape)
+  guesses = @nicknames.filter(name => fitting.has(name))
+    + @nicknames.filter(name => names.vague_names.has(name))
+  for name in guesses {
+    if @pushed.has(name) { continue }
+    seen = @say("look {name}")
+    if @place_in(seen) == at { return name }
+  }
+
+  panic("nothing is in that place")
+}
+
+fn Detective.solve(edit self) {
+  for name in @names_in(@shift.call.greeting()) { _ = @follow(name) }
+  suspects = @suspects.sorted_by(suspect => suspect.at)
+  first = suspects[0]
+  var moved = Map<Text, Size>()
+  if first.is_twin {
+    twin = @manual.steps[first.at].part.twin() else panic("it has a mark")
+    twin_at = @manual.find(twin) else panic("twins come in pairs")
+    other = @find_name(twin_at)
+    _ = @say("blame {min(first.at, twin_at) + 1}")
+    @take_off(first.name)
+    @take_off(other)
+    moved = Map.of_pairs([(first.name, twin_at), (other, first.at)])
+  } else {
+    _ = @say("blame {first.at + 1}")
+    if first.is_backwards {
+      @take_off(first.name)
+      _ = @say("turn {first.name}")
+    } else {
+      if suspects.size == 2 { @insist("unscrew {first.name}") }
+      for suspect in suspects {
+        if not @taken_off.has(suspect.name) { @insist("screw {suspect.name}") }
+      }
+    }
+  }
+
+  // Whatever came off after the first twin goes back on after both twins are in place.
+  for name, at in moved { _ = @say("fit {name} at {at + 1}") }
+  for name in @taken_off.reversed() {
+    if not moved.has(name) { _ = @say("fit {name}") }
+  }
+}
+
+fn play(number: u32) -> Detective {
+  shift = Shift(number)
+  puzzle = shift.call.puzzle
+  nicknames = puzzle.names.parts().map(part => Text(puzzle.names.piece(part)))
+  var detective = Detective { shift, manual: puzzle.as_built.manual, nicknames }
+  detective.solve()
+  detective
+}
+
+test "a methodical player fixes the cabinet and names the step in time" {
+  call = play(u32(each(0..500))).shift.call
+  expect call.cabinet.is_right() and call.is_step_named and not call.has_accused_falsely
+}
