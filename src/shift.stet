@@ -44,6 +44,8 @@ fn Shift.at_desk(edit self, action: Desk) -> Text {
       screen.opening(@call)
     }
     :quit => {
+      // A cabinet that's fixed counts, even if its log was never filled in.
+      if @call.stage == :logging { _ = @at_desk(:hang_up) }
       @has_ended = true
       "You take off the headset. {@tally()}"
     }

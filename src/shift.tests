@@ -68,3 +68,8 @@ test "the notes start blank, and keep up with what he has said" {
   moved = type_all(edit shift, ["remove {name}", "turn {name}", "notes"])
   expect moved.contains("OFF; wooden bar; rough side showing") and not moved.contains("solid")
 }
+
+test "quitting at the call log keeps the stars for the repair" {
+  var shift = Shift(7)
+  expect type_all(edit shift, printed_repair(7) + ["quit"]).ends_with("2 stars from 1 call.")
+}
