@@ -16,3 +16,16 @@
 5. Every call starts with every piece on and exactly one screw left over.
 6. Every call can be won by reasoning, before the caller's patience ends.
 7. When the game names the shortest repair, it works, and there's no shorter one.
+
+## Other rules that a player would notice
+- A call's shortest repair takes 3 to 10 moves. The mistake is never in a piece that has nothing
+  covering it and nothing fixed to it.
+- He can look at and push any piece, even inside the cabinet. Only screws and their holes are hidden.
+- A request that he refuses costs patience, but isn't a move. So does using the manual's name for a
+  part. A line that the game can't understand is free.
+- The step to blame is the first that went wrong. Blaming a later one that it spoiled costs 1
+  patience, and isn't a false accusation. Patience never rises above 30.
+- A repair that's finished with his last patience counts.
+- If the cabinet is fixed before the step is named, the player gets one try at it for the call log.
+- `next` takes the call with the next number. Quitting during a repair leaves that call unscored, and
+  the end of input ends the game without a tally. Nothing is saved.
