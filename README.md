@@ -42,8 +42,9 @@ for using no more moves than the shortest repair.
 These hold for the game's model of the cabinet. Putting them into the caller's words is only tested.
 - Every piece and screw in the box is either installed or loose, exactly once.
 - No piece comes off while another is fixed to it, and a move that's refused changes nothing.
-- No move changes a covered joint. Counting one piece's screws finds none if they're covered, and
-  the count of the whole cabinet is exactly the screws that aren't.
+- No move puts a piece or a screw into a covered joint, or takes one out.
+- A piece's screws can be counted exactly when they aren't covered, and a count of the whole cabinet
+  finds exactly the uncovered ones.
 - A piece wobbles exactly when it's short of a proper screw, or rests on a piece that is, directly or
   through others. Nothing wobbles in a cabinet that matches its manual.
 
