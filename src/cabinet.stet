@@ -38,6 +38,14 @@ pub type Move =
   | unscrew(StepIndex)    // Takes a piece's screws out, and leaves it where it is.
   | screw(StepIndex)      // Fills a piece's empty holes with the screws that the manual asks for.
 
+// The place that a move works on. A piece is turned on the floor, so that has none.
+pub spec fn Move.place(self) -> StepIndex? {
+  match self {
+    :remove(at) | :fit(_, at) | :unscrew(at) | :screw(at) => at
+    :turn(_) => none
+  }
+}
+
 pub type Refusal =
   | held_by(StepIndex)
   | covered_by(StepIndex)
@@ -84,7 +92,10 @@ pub fn Cabinet.holder(self, at: StepIndex) -> StepIndex? {
 
 // Returns a piece that hides this place's screws, unless there's some way to get at them.
 pub fn Cabinet.cover(self, at: StepIndex) -> StepIndex? {
+  require at < @places.size
   claim (result is not none) == @is_covered(at)
+  claim if result is some(cover) { @manual.steps[at].behind.has(cover) }
+  claim never panics
 
   behind = @manual.steps[at].behind
   if behind.all(cover => @is_on(cover)) { behind.first() } else { none }
@@ -98,8 +109,19 @@ pub spec fn Cabinet.is_covered(self, at: Int) -> Bool {
 // A screw needs a hole in the piece that lines up with one in its place. A twin may have too few,
 // and one hole misses if the piece is backwards.
 pub fn Cabinet.usable_holes(self, at: StepIndex) -> Int {
+  require at < @places.size
+  claim result == @holes_that_line_up(at)
+  claim never panics
+
   part = @places[at].part else return 0
+  prove @places.count(place => place.part == part) > 0
+  prove @manual.steps.count(step => step.part == part) > 0
   min(@manual.step_for(part).holes, @manual.steps[at].holes) - Int(@backwards.has(part))
+}
+
+pub spec fn Cabinet.holes_that_line_up(self, at: Int) -> Int {
+  part = @places[at].part else return 0
+  min(@manual.holes_in(part), @manual.steps[at].holes) - if @backwards.has(part) { 1 } else { 0 }
 }
 
 // Whether everything is as the manual says.
@@ -119,6 +141,7 @@ pub fn Cabinet.is_step_right(self, at: StepIndex) -> Bool {
 }
 
 pub fn Cabinet.apply(edit self, move: Move) {
+  require @has_place_for(move)
   claim @manual == old @manual
   claim if fails { identical(self, old self) }
 
@@ -132,6 +155,18 @@ pub fn Cabinet.apply(edit self, move: Move) {
   // Nothing in a covered joint changes.
   claim every at, place in @places {
     if (old self).is_covered(at) { place == (old @places)[at] }
+  }
+
+  // A move that should work does, and the reason for refusing any other is true.
+  claim never panics
+  claim succeeds == (old self).allows(move)
+  claim if fails refusal { (old self).is_true_of(move, refusal) }
+
+  // A move does what was asked, and touches nothing else.
+  claim if succeeds { @follows(old self, move) }
+  claim every at, place in @places { move.place() == at or place == (old @places)[at] }
+  claim every part: Part {
+    (@backwards.has(part) != (old @backwards).has(part)) == (succeeds and move == :turn(part))
   }
 
   match move {
@@ -151,6 +186,84 @@ pub fn Cabinet.apply(edit self, move: Move) {
       @tighten(at)
     }
   }
+}
+
+fn Cabinet.has_place_for(self, move: Move) -> Bool {
+  match move {
+    :remove(at) | :fit(_, at) | :unscrew(at) | :screw(at) => at < @places.size
+    :turn(_) => true
+  }
+}
+
+spec fn Cabinet.allows(self, move: Move) -> Bool {
+  match move {
+    :remove(at) => @is_in_reach(at) and not any other in 0..@places.size { @holds(other, at) }
+    :fit(part, at) => @floor.has(part)
+      and part.fits_place_of(@manual.steps[at].part)
+      and @places[at].part is none
+      and not @is_covered(at)
+      and every under in @manual.steps[at].fixed_to { @places[under].part is not none }
+    :turn(part) => @floor.has(part)
+    :unscrew(at) => @is_in_reach(at) and @places[at].screws.size > 0
+    :screw(at) => @is_in_reach(at)
+      and @places[at].screws.size < @holes_that_line_up(at)
+      and @saucer.has(@manual.steps[at].screw)
+  }
+}
+
+// He can only give a reason that's about the screws if he can see them.
+spec fn Cabinet.is_true_of(self, move: Move, refusal: Refusal) -> Bool {
+  at = move.place()
+    else return refusal is :not_loose and move is :turn(part) and not @floor.has(part)
+  step = @manual.steps[at]
+  place = @places[at]
+  match refusal {
+    :held_by(other) => move is :remove(_) and @holds(other, at)
+    :covered_by(cover) => @is_covered(at) and step.behind.has(cover)
+    :needs(under) => move is :fit(_, _) and step.fixed_to.has(under) and @places[under].part is none
+    :place_is_empty => move is not :fit(_, _) and place.part is none
+    :place_is_taken(other) => move is :fit(_, _) and place.part == other
+    :not_loose => move is :fit(part, _) and not @floor.has(part)
+    :wrong_shape => move is :fit(part, _) and not part.fits_place_of(step.part)
+    :no_screws_in => move is :unscrew(_) and @is_in_reach(at) and place.screws.is_empty()
+    :no_hole =>
+      move is :screw(_) and @is_in_reach(at) and place.screws.size >= @holes_that_line_up(at)
+    :no_screw_fits => move is :screw(_)
+      and @is_in_reach(at)
+      and place.screws.size < @holes_that_line_up(at)
+      and not @saucer.has(step.screw)
+  }
+}
+
+spec fn Cabinet.follows(self, before: Cabinet, move: Move) -> Bool {
+  match move {
+    :remove(at) => @places[at].part is none
+    :fit(part, at) => @places[at].part == part and @is_topped_up(before, at)
+    :turn(_) => true
+    :unscrew(at) => @places[at].part == before.places[at].part and @places[at].screws.is_empty()
+    :screw(at) => @places[at].part == before.places[at].part and @is_topped_up(before, at)
+  }
+}
+
+// He has added only proper screws, and has stopped only for lack of a hole or of a screw.
+spec fn Cabinet.is_topped_up(self, before: Cabinet, at: StepIndex) -> Bool {
+  proper = @manual.steps[at].screw
+  had = before.places[at].screws
+  has = @places[at].screws
+  had.is_prefix_of(has)
+    and (every i in had.size..has.size { has[i] == proper })
+    and has.size <= @holes_that_line_up(at)
+    and (has.size == @holes_that_line_up(at) or not @saucer.has(proper))
+}
+
+spec fn Cabinet.holds(self, other: Int, at: Int) -> Bool {
+  0 <= other < @places.size
+    and @places[other].part is not none
+    and any under in @manual.steps[other].fixed_to { under == at }
+}
+
+spec fn Cabinet.is_in_reach(self, at: Int) -> Bool {
+  @places[at].part is not none and not @is_covered(at)
 }
 
 fn Cabinet.remove(edit self, at: StepIndex) {
@@ -188,7 +301,13 @@ pub fn Cabinet.drive(edit self, at: StepIndex, screw: Screw) {
 
 // Drives in the proper screws, until it runs out of holes or of screws.
 fn Cabinet.tighten(edit self, at: StepIndex) {
-  while @places[at].screws.size < @usable_holes(at) {
+  holes = @usable_holes(at)
+  while @places[at].screws.size < holes {
+    invariant (old @places)[at].screws.is_prefix_of(@places[at].screws)
+    invariant every i in (old @places)[at].screws.size..@places[at].screws.size {
+      @places[at].screws[i] == @manual.steps[at].screw
+    }
+
     loose = @saucer.find(@manual.steps[at].screw) else return
     @places[at].screws.push(@saucer.remove(loose))
   }

@@ -39,6 +39,11 @@ pub fn Manual.step_for(self, part: Part) -> read Step {
   @steps.first_where(step => step.part == part) else panic("the part came in this box")
 }
 
+pub spec fn Manual.holes_in(self, part: Part) -> Int {
+  at = @steps.find_where(step => step.part == part) else return 0
+  @steps[at].holes
+}
+
 pub fn Manual.screw_count(self, screw: Screw) -> Int {
   @steps.sum(step => if step.screw == screw { step.holes } else { 0 })
 }

@@ -57,7 +57,11 @@ pub fn Part.twin(self) -> Part? {
   none
 }
 
-pub fn Part.fits_place_of(self, other: Part) -> Bool { self == other or @twin() == other }
+pub fn Part.fits_place_of(self, other: Part) -> Bool {
+  claim result == (self == other or twins.has((self, other)) or twins.has((other, self)))
+
+  self == other or @twin() == other
+}
 
 // The factory puts a different mark on each of a pair of twins.
 pub table Mark | words: Str {
