@@ -31,6 +31,9 @@ pub type Cabinet {
   }
   claim every place in @places { place.part is not none or place.screws.is_empty() }
 
+  // Each screw is in a hole.
+  claim every at, place in @places { place.screws.size <= @holes_that_line_up(at) }
+
 pub type Move =
   | remove(StepIndex)     // Takes the piece off, along with its screws.
   | fit(Part, StepIndex)  // Puts a loose piece on, and screws it down.
@@ -126,6 +129,8 @@ pub spec fn Cabinet.holes_that_line_up(self, at: Int) -> Int {
 
 // Whether everything is as the manual says.
 pub fn Cabinet.is_right(self) -> Bool {
+  claim result == every at in 0..@places.size { @matches_step(at) }
+
   for at in 0..@places.size {
     if not @is_step_right(at) { return false }
   }
@@ -133,7 +138,17 @@ pub fn Cabinet.is_right(self) -> Bool {
   true
 }
 
+pub spec fn Cabinet.matches_step(self, at: Int) -> Bool {
+  step = @manual.steps[at]
+  @places[at].part == step.part
+    and not @backwards.has(step.part)
+    and @places[at].screws.size == step.holes
+    and every screw in @places[at].screws { screw == step.screw }
+}
+
 pub fn Cabinet.is_step_right(self, at: StepIndex) -> Bool {
+  claim result == @matches_step(at)
+
   step = @manual.steps[at]
   @places[at].part == step.part
     and not @backwards.has(step.part)

@@ -64,7 +64,25 @@ pub fn rides_on(cabinet: Cabinet, at: StepIndex, other: StepIndex) -> Bool {
 
 pub fn inspect(cabinet: Cabinet, at: StepIndex) -> Joint {
   claim (result is :covered_by(_)) == cabinet.is_covered(at)
+  claim if result is :covered_by(cover) { cabinet.manual.steps[at].behind.has(cover) }
   claim if result is :open(screws, _, _) { screws == cabinet.places[at].screws }
+
+  // Each of the piece's holes has a screw, is empty or is blind.
+  claim if result is :open(screws, empty, blind) and cabinet.places[at].part is some(part) {
+    empty >= 0
+      and blind >= 0
+      and screws.size + empty == cabinet.holes_that_line_up(at)
+      and screws.size + empty + blind == cabinet.manual.holes_in(part)
+  }
+
+  // With the right piece in place, he finds a spare hole or an odd screw just if the step is wrong.
+  claim if result is :open(screws, empty, blind)
+      and cabinet.places[at].part == cabinet.manual.steps[at].part {
+    cabinet.matches_step(at)
+      == (empty == 0
+        and blind == 0
+        and screws.all(screw => screw == cabinet.manual.steps[at].screw))
+  }
 
   if cabinet.cover(at) is some(cover) { return :covered_by(cover) }
   place = cabinet.places[at]
