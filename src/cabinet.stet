@@ -63,6 +63,13 @@ pub type Refusal =
 
 // Opens the box, so that everything is loose.
 pub fn Cabinet.new(take manual: Manual) -> Cabinet {
+  claim result.manual == old manual and result.backwards.is_empty()
+  claim result.floor.size == result.places.size
+    and every place in result.places { place.part is none }
+  claim every size: Screw {
+    result.saucer.count(screw => screw == size) == result.manual.needs(0, size)
+  }
+
   var saucer = List<Screw>()
   for at, step in manual.steps {
     invariant every size: Screw {

@@ -35,6 +35,8 @@ pub fn invent(edit rng: Rng) -> Manual {
 }
 
 pub fn pick<T: Copy>(edit rng: Rng, choices: [T]) -> T {
+  claim any choice in choices { identical(choice, result) }
+
   rng.choice(choices) else panic("there's always a choice")
 }
 

@@ -44,6 +44,14 @@ pub spec fn Manual.holes_in(self, part: Part) -> Int {
   @steps[at].holes
 }
 
+// The screws of one size that the steps from this one on ask for.
+pub spec fn Manual.needs(self, from: Int, size: Screw) -> Int {
+  claim result >= 0
+
+  if not 0 <= from <= @steps.size { return 0 }
+  @steps[from..].sum(step => if step.screw == size { step.holes } else { 0 })
+}
+
 pub fn Manual.screw_count(self, screw: Screw) -> Int {
   @steps.sum(step => if step.screw == screw { step.holes } else { 0 })
 }

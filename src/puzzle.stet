@@ -12,27 +12,33 @@ import ./symptoms
 // Anything shorter would be one turn of the screwdriver.
 const shortest_dealt = 3
 
-pub data Puzzle {
-  as_built: Cabinet,
-  mistake: Mistake,
-  best_repair: List<Move>,
-  leftover: Screw,
-  wobbles: List<Part>,  // the ones that he complains of
-  names: Names,
+pub type Puzzle {
+  pub readonly as_built: Cabinet,
+  pub readonly mistake: Mistake,
+  pub readonly best_repair: List<Move>,
+  pub readonly leftover: Screw,
+  pub readonly wobbles: List<Part>,  // the ones that he complains of
+  pub readonly names: Names,
 }
+  // Every piece is on, and exactly one screw is left over.
+  claim @as_built.floor.is_empty() and every place in @as_built.places { place.part is not none }
+  claim @as_built.saucer == [@leftover]
+
+  // The step to blame is the first one that's wrong.
+  claim @mistake.at < @as_built.places.size and not @as_built.matches_step(@mistake.at)
+  claim every at in 0..min(@mistake.at, @as_built.places.size) { @as_built.matches_step(at) }
 
 pub fn deal(edit rng: Rng) -> Puzzle {
   manual = design.invent(edit rng)
   mistake = pick_mistake(edit rng, manual)
   as_built = mistakes.build(manual, mistake)
-  [leftover] = as_built.saucer[..] else panic("a mistake leaves exactly one screw over")
   best_repair = repair.shortest(as_built)
   wobbles = noticed_wobbles(edit rng, as_built)
   Puzzle {
     as_built,
     mistake,
     best_repair,
-    leftover,
+    leftover: as_built.saucer[0],
     wobbles,
     names: Names.invent(edit rng, manual),
   }
@@ -40,15 +46,21 @@ pub fn deal(edit rng: Rng) -> Puzzle {
 
 // Picks the kind of mistake first, since some kinds can be made in many more places than others.
 fn pick_mistake(edit rng: Rng, manual: Manual) -> Mistake {
-  fair = mistakes.possible(manual).filter(mistake => {
-    not is_in_plain_sight(manual, mistake.at)
-      and shortest_dealt
-        <= repair.shortest(mistakes.build(manual, mistake)).size
-        <= repair.longest_dealt
-  })
+  claim mistakes.can_make(manual, result)
 
+  fair = mistakes.possible(manual).filter(mistake => is_fair(manual, mistake))
+  prove every mistake in fair { mistakes.can_make(manual, mistake) }
   kind = pick(edit rng, Set.of(fair.map(mistake => kind_of(mistake.slip))).keys())
   pick(edit rng, fair.filter(mistake => kind_of(mistake.slip) == kind))
+}
+
+fn is_fair(manual: Manual, mistake: Mistake) -> Bool {
+  proved require mistakes.can_make(manual, mistake)
+
+  not is_in_plain_sight(manual, mistake.at)
+    and shortest_dealt
+      <= repair.shortest(mistakes.build(manual, mistake)).size
+      <= repair.longest_dealt
 }
 
 // If nothing covers a piece or is fixed to it, the complaint alone would give the mistake away.
