@@ -28,6 +28,13 @@ pub type Puzzle {
   claim @mistake.at < @as_built.places.size and not @as_built.matches_step(@mistake.at)
   claim every at in 0..min(@mistake.at, @as_built.places.size) { @as_built.matches_step(at) }
 
+  // He has something to complain of, and it's real.
+  claim @wobbles.size > 0 and every part in @wobbles { is_wobbling(@as_built, part) }
+
+spec fn is_wobbling(cabinet: Cabinet, part: Part) -> Bool {
+  any at, place in cabinet.places { place.part == part and symptoms.wobbles(cabinet, at) }
+}
+
 pub fn deal(edit rng: Rng) -> Puzzle {
   manual = design.invent(edit rng)
   mistake = pick_mistake(edit rng, manual)
@@ -76,15 +83,25 @@ fn kind_of(slip: Slip) -> Slip {
 // would lead the player to a different joint. One joint may give him two wobbles, so their number
 // doesn't say how many joints are slack.
 fn noticed_wobbles(edit rng: Rng, cabinet: Cabinet) -> List<Part> {
+  proved require cabinet.saucer.size > 0
+  claim result.size > 0 and every part in result { is_wobbling(cabinet, part) }
+
   places = List.filled_by(cabinet.places.size, at => StepIndex(at))
   slack = places.filter(at => symptoms.is_slack(cabinet, at))
+  prove slack.size > 0 by { symptoms.a_leftover_shows(cabinet) }
   var noticed = List<Part>()
-  for weak in [slack[0], slack[slack.size - 1]] {
+  for done, weak in [slack[0], slack[slack.size - 1]] {
+    invariant (done == 0 or noticed.size > 0)
+      and every part in noticed { is_wobbling(cabinet, part) }
+
+    prove weak < cabinet.places.size and symptoms.lacks_a_screw(cabinet, weak) and slack.has(weak)
     riders = places.filter(at => {
       at != weak and slack.all(joint => symptoms.rides_on(cabinet, at, joint) == (joint == weak))
     })
 
     at = rng.choice(riders) else weak
+    prove symptoms.rests_on(cabinet, at, weak)
+    prove symptoms.wobbles(cabinet, at)
     noticed.push_unique(cabinet.places[at].part else panic("he put every piece on"))
   }
 

@@ -15,9 +15,7 @@ pub type Joint =
 
 pub fn push(cabinet: Cabinet, at: StepIndex) -> Push {
   claim (result is :slack) == lacks_a_screw(cabinet, at)
-  claim (result is not :firm) == any weak in 0..cabinet.places.size {
-    rests_on(cabinet, at, weak) and lacks_a_screw(cabinet, weak)
-  }
+  claim (result is not :firm) == wobbles(cabinet, at)
 
   // He's never sent looking for a fault in a cabinet that has none.
   claim if cabinet.is_right() { result is :firm }
@@ -30,12 +28,37 @@ pub fn push(cabinet: Cabinet, at: StepIndex) -> Push {
   :firm
 }
 
-spec fn lacks_a_screw(cabinet: Cabinet, at: Int) -> Bool {
+pub spec fn wobbles(cabinet: Cabinet, at: Int) -> Bool {
+  any weak in 0..cabinet.places.size {
+    rests_on(cabinet, at, weak) and lacks_a_screw(cabinet, weak)
+  }
+}
+
+// A mistake can't hide: while there's a screw in the saucer, some joint is short of one.
+pub proof fn a_leftover_shows(cabinet: Cabinet) {
+  require cabinet.saucer.size > 0
+  claim any weak in 0..cabinet.places.size { lacks_a_screw(cabinet, weak) }
+
+  size = cabinet.saucer[0]
+  if every at in 0..cabinet.places.size { not lacks_a_screw(cabinet, at) } {
+    uses_enough(cabinet, cabinet.places.size, size)
+  }
+}
+
+proof fn uses_enough(cabinet: Cabinet, done: Int, size: Screw) {
+  require 0 <= done <= cabinet.places.size, every at in 0..done { not lacks_a_screw(cabinet, at) }
+  claim cabinet.places[..done].sum(place => place.screws.count(screw => screw == size))
+    >= cabinet.manual.steps[..done].sum(step => if step.screw == size { step.holes } else { 0 })
+
+  if done > 0 { uses_enough(cabinet, done - 1, size) }
+}
+
+pub spec fn lacks_a_screw(cabinet: Cabinet, at: Int) -> Bool {
   cabinet.places[at].screws.count(screw => screw == cabinet.manual.steps[at].screw)
     < cabinet.manual.steps[at].holes
 }
 
-spec fn rests_on(cabinet: Cabinet, at: Int, other: Int) -> Bool {
+pub spec fn rests_on(cabinet: Cabinet, at: Int, other: Int) -> Bool {
   decreases max(at, 0)
 
   if not 0 <= at < cabinet.manual.steps.size { return false }
