@@ -11,8 +11,7 @@ const product_names: List<Text> = [
 
 pub fn invent(edit rng: Rng) -> Manual {
   style = pick(edit rng, Style.all)
-  has_cornice = rng.chance(0.5)
-  box = Part.all.filter(part => comes_with(style, part) and (part != :cornice or has_cornice))
+  box = box_for(style, has_cornice: rng.chance(0.5))
 
   var steps = List<Step>()
   for part in box {
@@ -24,8 +23,8 @@ pub fn invent(edit rng: Rng) -> Manual {
       mark: if part.twin() is none { none } else { pick(edit rng, marks) },
       screw: twin?.screw else pick(edit rng, screw_choices(part)),
       holes,
-      fixed_to: pick_steps(edit rng, box, support_choices(part)),
-      behind: pick_steps(edit rng, box, cover_choices(part)),
+      fixed_to: pick(edit rng, in_box(box, support_choices(part))),
+      behind: pick(edit rng, in_box(box, cover_choices(part))),
     }
 
     steps.push(step)
@@ -45,10 +44,17 @@ fn twin_holes(edit rng: Rng, holes: Holes) -> Holes {
   if holes == 3 { pick(edit rng, [2, 4]) } else { 3 }
 }
 
-// Picks one of the choices whose parts are all in the box.
-fn pick_steps(edit rng: Rng, box: [Part], choices: [List<Part>]) -> List<StepIndex> {
-  chosen = pick(edit rng, choices.filter(choice => choice.all(part => box.has(part))))
-  chosen.map(part => box.find(part) else panic("the choice was filtered"))
+fn box_for(style: Style, has_cornice: Bool) -> List<Part> {
+  Part.all.filter(part => comes_with(style, part) and (part != :cornice or has_cornice))
+}
+
+// Keeps the choices whose parts are all in the box, and returns their steps.
+fn in_box(box: [Part], choices: [List<Part>]) -> List<List<StepIndex>> {
+  choices
+    .filter(choice => choice.all(part => box.has(part)))
+    .map(
+      choice => choice.map(part => StepIndex(box.find(part) else panic("the choice was filtered")))
+    )
 }
 
 table comes_with(style: Style, part: Part) -> Bool {

@@ -1,3 +1,5 @@
+import ./mistakes
+import ./puzzle
 import ./samples { manual_for }
 
 test "every part but the base is fixed to something" (seed: Int) {
@@ -25,4 +27,40 @@ test "cabinets vary" {
   var pages = Set<Text>()
   for seed in 0..100 { pages.add(manual_for(seed).page()) }
   expect pages.size == 100
+}
+
+fn each_box() -> List<Part> { box_for(each(Style.all), has_cornice: each(false, true)) }
+
+test "in every box, each part has choices, and all of them can be built in order" {
+  box = each_box()
+  for at, part in box {
+    supports = in_box(box, support_choices(part))
+    covers = in_box(box, cover_choices(part))
+    expect not supports.is_empty() and supports.all(choice => choice.all(under => under < at))
+    expect not covers.is_empty() and covers.all(choice => choice.all(cover => cover > at))
+    expect not screw_choices(part).is_empty()
+    if part.twin() is some(twin) { expect box.has(twin) }
+  }
+}
+
+// There are millions of designs, but these stand for them all. The repair of a skipped screw or a
+// backwards piece never touches an earlier step, and doesn't depend on holes or sizes of screw.
+test "every way to design the last five steps has a fair mistake in them" {
+  box = each_box()
+  first = box.size - 5
+  var steps = List<Step>()
+  for at, part in box {
+    supports = in_box(box, support_choices(part))
+    covers = in_box(box, cover_choices(part))
+    fixed_to = if at < first { supports[0] } else { each(supports) }
+    behind = if at < first { covers[0] } else { each(covers) }
+    steps.push(Step { part, mark: none, screw: :medium, holes: 2, fixed_to, behind })
+  }
+
+  manual = Manual { title: "", steps }
+  expect mistakes.possible(manual).any(mistake => {
+    mistake.at >= first
+      and mistake.slip is :skipped_screw | :backwards
+      and puzzle.is_fair(manual, mistake)
+  })
 }

@@ -61,7 +61,7 @@ fn pick_mistake(edit rng: Rng, manual: Manual) -> Mistake {
   pick(edit rng, fair.filter(mistake => kind_of(mistake.slip) == kind))
 }
 
-fn is_fair(manual: Manual, mistake: Mistake) -> Bool {
+pub fn is_fair(manual: Manual, mistake: Mistake) -> Bool {
   proved require mistakes.can_make(manual, mistake)
 
   not is_in_plain_sight(manual, mistake.at)

@@ -17,3 +17,12 @@ test "all four kinds of mistake come up often" {
   for seed in 0..200 { counts.increment(kind_of(puzzle_for(seed).mistake.slip)) }
   expect counts.size == 4 and counts.values().all(count => count >= 30)
 }
+
+test "the mistake is in a piece that's covered or held, and takes 3 to 10 moves to mend" (
+  seed: Int,
+) {
+  puzzle = puzzle_for(seed)
+  (cabinet, at) = (puzzle.as_built, puzzle.mistake.at)
+  expect cabinet.cover(at) is not none or cabinet.holder(at) is not none
+  expect 3 <= puzzle.best_repair.size <= 10
+}
