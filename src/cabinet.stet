@@ -91,6 +91,18 @@ pub fn Cabinet.find(self, part: Part) -> StepIndex? {
   @places.find_where(place => place.part == part)
 }
 
+// Returns the pieces that this one is fixed to.
+pub fn Cabinet.supports(self, at: StepIndex) -> List<Part> {
+  require at < @places.size and @is_on(at)
+  claim never panics
+  claim result.size == @manual.steps[at].fixed_to.size
+  claim every i, under in @manual.steps[at].fixed_to { @places[under].part == result[i] }
+
+  @manual.steps[at].fixed_to.map(
+    under => @places[under].part else panic("no piece hangs in the air")
+  )
+}
+
 // Returns a piece that holds this one in place, if there is one.
 pub fn Cabinet.holder(self, at: StepIndex) -> StepIndex? {
   for other in at + 1..@places.size {

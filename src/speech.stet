@@ -1,4 +1,6 @@
 // Puts what the caller finds into his own words. He never uses a name from the manual.
+part hidden_joints
+
 import ./cabinet { Cabinet, Move, Refusal }
 import ./manual { StepIndex }
 import ./mistakes { Slip }
@@ -37,7 +39,7 @@ pub fn Speaker.look(self, part: Part) -> Text {
     else return "{what} It's on the carpet, the same way round as it came off. {finish}"
 
   step = @cabinet.manual.steps[at]
-  supports = step.fixed_to.map(under => @name_at(under)).sorted()
+  supports = @cabinet.supports(at).map(under => Text(@names.piece(under))).sorted()
   fixed = if supports.is_empty() { "" } else { ", fixed to {listed(supports)}" }
   "{what} It's {step.part.position}{fixed}. {finish}"
 }
@@ -93,9 +95,13 @@ fn Speaker.joint(self, at: StepIndex) -> Text {
 }
 
 pub fn Speaker.count_screws(self) -> Text {
-  seen =
-    @names.sizes().map(size => "{symptoms.visible_screws(@cabinet, size)} {@names.screw(size)}")
-  "Hang on... In the cabinet, I can see {listed(seen)}. In the saucer, I've got {@screws(@cabinet.saucer)}."
+  seen = tally(Screw.all.map(size => symptoms.visible_screws(@cabinet, size)), @names)
+  "Hang on... In the cabinet, I can see {seen}. In the saucer, I've got {@screws(@cabinet.saucer)}."
+}
+
+// Returns words such as "4 dark, 0 posh and 9 shiny". `totals` is in the order of `Screw.all`.
+fn tally(totals: [Int], names: Names) -> Text {
+  listed(names.sizes().map(size => "{totals[Int(size)]} {names.screw(size)}"))
 }
 
 pub fn Speaker.jargon(self, part: Part) -> Text {

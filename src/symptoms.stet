@@ -117,10 +117,12 @@ pub fn inspect(cabinet: Cabinet, at: StepIndex) -> Joint {
 // Counts the installed screws of one size that he can see.
 pub fn visible_screws(cabinet: Cabinet, size: Screw) -> Int {
   claim result == range_list(0, cabinet.places.size).sum(at => in_view(cabinet, at, size))
+  claim never panics
 
   var total = 0
   for at, place in cabinet.places {
     invariant total == range_list(0, at).sum(done => in_view(cabinet, done, size))
+    invariant 0 <= total <= 4 * at
 
     if cabinet.cover(at) is none { total += place.screws.count(screw => screw == size) }
   }
@@ -128,7 +130,7 @@ pub fn visible_screws(cabinet: Cabinet, size: Screw) -> Int {
   total
 }
 
-spec fn in_view(cabinet: Cabinet, at: Int, size: Screw) -> Int {
+pub spec fn in_view(cabinet: Cabinet, at: Int, size: Screw) -> Int {
   if not 0 <= at < cabinet.places.size or cabinet.is_covered(at) { return 0 }
   cabinet.places[at].screws.count(screw => screw == size)
 }

@@ -1,0 +1,103 @@
+// Proves that the caller's words give away nothing about a covered joint. Each proof takes two
+// cabinets that differ only in screws that he can't see, and shows that he says the same of both.
+part of speech
+
+import ./notepad { Notepad }
+
+pub spec fn look_alike(a: Cabinet, b: Cabinet) -> Bool {
+  a.manual == b.manual
+    and a.floor == b.floor
+    and identical(a.backwards, b.backwards)
+    and every at in 0..a.places.size {
+      a.places[at].part == b.places[at].part
+        and (a.is_covered(at) or a.places[at].screws == b.places[at].screws)
+    }
+}
+
+pub spec fn see_alike(a: Speaker, b: Speaker) -> Bool {
+  look_alike(a.cabinet, b.cabinet) and identical(a.names, b.names) and a.turn == b.turn
+}
+
+pub proof fn looking_shows_nothing(a: Speaker, b: Speaker, part: Part, size: Screw) {
+  require see_alike(a, b)
+  claim a.look(part) == b.look(part)
+  claim a.look_at_screws(size) == b.look_at_screws(size)
+  claim a.jargon(part) == b.jargon(part)
+
+  prove a.cabinet.find(part) == b.cabinet.find(part)
+
+  if a.cabinet.find(part) is some(at) { prove a.cabinet.supports(at) == b.cabinet.supports(at) }
+}
+
+pub proof fn counting_shows_nothing(a: Speaker, b: Speaker, part: Part) {
+  require see_alike(a, b)
+  claim a.count(part) == b.count(part)
+}
+
+pub proof fn counting_all_shows_nothing(a: Speaker, b: Speaker) {
+  require see_alike(a, b), a.cabinet.saucer == b.cabinet.saucer
+  claim a.count_screws() == b.count_screws()
+
+  prove every size: Screw {
+    symptoms.visible_screws(a.cabinet, size) == symptoms.visible_screws(b.cabinet, size)
+  } by {
+    places = range_list(0, a.cabinet.places.size)
+    sum_same(
+      places,
+      at => symptoms.in_view(a.cabinet, at, size),
+      at => symptoms.in_view(b.cabinet, at, size),
+    )
+  }
+
+  prove Screw.all.map(size => symptoms.visible_screws(a.cabinet, size))
+    == Screw.all.map(size => symptoms.visible_screws(b.cabinet, size))
+  prove if a.screws(a.cabinet.saucer) returns x and b.screws(b.cabinet.saucer) returns y { x == y }
+}
+
+pub proof fn working_shows_nothing(
+  a: Speaker,
+  b: Speaker,
+  move: Move,
+  came_out: [Screw],
+  refusal: Refusal,
+) {
+  require see_alike(a, b)
+  claim a.done(move, came_out) == b.done(move, came_out)
+  claim a.refuse(refusal) == b.refuse(refusal)
+}
+
+pub proof fn notes_show_nothing(a: Cabinet, b: Cabinet, notepad: Notepad, part: Part) {
+  require look_alike(a, b)
+  claim notepad.about(part, a) == notepad.about(part, b)
+}
+
+pub fn refusals_show_nothing(take a: Cabinet, take b: Cabinet, move: Move) -> Bool {
+  proved require look_alike(a, b) and a.saucer == b.saucer
+  claim result
+
+  prove if move.place() is some(at) and at < a.places.size {
+    a.holder(at) == b.holder(at) and a.cover(at) == b.cover(at)
+  }
+
+  refusal(a, move) == refusal(b, move)
+}
+
+fn refusal(take cabinet: Cabinet, move: Move) -> Refusal? {
+  cabinet.apply(move) catch refusal { return refusal }
+  none
+}
+
+pub fn noting_shows_nothing(
+  a: Cabinet,
+  b: Cabinet,
+  notepad: Notepad,
+  part: Part,
+) -> ProofOnly<Bool> {
+  proved require look_alike(a, b)
+  claim result
+
+  var first = copy notepad, second = copy notepad
+  first.note_look(part, a)
+  second.note_look(part, b)
+  proof_only(identical(first, second))
+}
