@@ -46,7 +46,11 @@ pub type Call {
 pub fn Call.new(number: u32) -> Call {
   var rng = random.new(number)
   dealt = puzzle.deal(edit rng)
-  Call { number, caller: pick(edit rng, Caller.all), cabinet: dealt.as_built, puzzle: dealt }
+  Call.about(dealt, number, pick(edit rng, Caller.all))
+}
+
+pub fn Call.about(take dealt: Puzzle, number: u32, caller: Caller) -> Call {
+  Call { number, caller, cabinet: dealt.as_built, puzzle: dealt }
 }
 
 pub fn Call.greeting(self) -> Text {

@@ -1,3 +1,5 @@
+import ./samples { part_at }
+
 test "each question costs one patience, and he hangs up when it's gone" (number: u32) {
   var call = Call(number), said = List<Text>()
   for asked in 0..full_patience {
@@ -20,10 +22,6 @@ fn request_for(move: Move, cabinet: Cabinet) -> Request {
     :unscrew(at) => :unscrew(part_at(cabinet, at))
     :screw(at) => :screw(part_at(cabinet, at))
   }
-}
-
-fn part_at(cabinet: Cabinet, at: StepIndex) -> Part {
-  cabinet.places[at].part else panic("it's on")
 }
 
 test "he can be talked through the best repair, even with his last patience" (number: u32) {

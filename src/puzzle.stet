@@ -38,6 +38,12 @@ spec fn is_wobbling(cabinet: Cabinet, part: Part) -> Bool {
 pub fn deal(edit rng: Rng) -> Puzzle {
   manual = design.invent(edit rng)
   mistake = pick_mistake(edit rng, manual)
+  Puzzle(edit rng, manual, mistake)
+}
+
+pub fn Puzzle.new(edit rng: Rng, manual: Manual, mistake: Mistake) -> Puzzle {
+  proved require mistakes.can_make(manual, mistake)
+
   as_built = mistakes.build(manual, mistake)
   best_repair = repair.shortest(as_built)
   wobbles = noticed_wobbles(edit rng, as_built)

@@ -1,5 +1,7 @@
 import ./mistakes { Mistake, build, possible }
-import ./samples { back, built_properly, kick, left, manual_for, right, small_manual, top }
+import ./samples {
+  back, built_properly, every_move, kick, left, manual_for, right, small_manual, top,
+}
 
 test "a sound cabinet needs no repair" {
   expect shortest(built_properly(small_manual())).is_empty()
@@ -30,16 +32,6 @@ test "the repair mends every mistake, and leaves nothing over" (seed: Int) {
     for move in shortest(cabinet) { cabinet.apply(move) }
     expect cabinet.is_right() and cabinet.saucer.is_empty() and cabinet.floor.is_empty()
   }
-}
-
-fn every_move(cabinet: Cabinet) -> List<Move> {
-  var moves = List<Move>()
-  for at in 0..cabinet.places.size {
-    moves += [Move.remove(at), :unscrew(at), :screw(at)]
-    for part in cabinet.floor { moves.push(:fit(part, at)) }
-  }
-
-  moves + cabinet.floor.map(part => Move.turn(part))
 }
 
 // A plain breadth-first search over all that a player can ask for. A move touches only one place,

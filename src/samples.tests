@@ -1,8 +1,10 @@
 // Cabinets for the tests to share. The small one can be reasoned about by hand.
-import random
-import ./cabinet { Cabinet }
+import random { Rng }
+import ./cabinet { Cabinet, Move }
 import ./design
 import ./manual { Manual, Step }
+import ./names { Names }
+import ./parts { Part }
 import ./puzzle { Puzzle }
 
 pub const base = 0
@@ -60,4 +62,42 @@ pub fn manual_for(seed: Int) -> Manual {
 pub fn puzzle_for(seed: Int) -> Puzzle {
   var rng = random.new(seed)
   puzzle.deal(edit rng)
+}
+
+pub fn every_move(cabinet: Cabinet) -> List<Move> {
+  var moves = List<Move>()
+  for at in 0..cabinet.places.size {
+    moves += [Move.remove(at), :unscrew(at), :screw(at)]
+    for part in cabinet.floor { moves.push(:fit(part, at)) }
+  }
+
+  moves + cabinet.floor.map(part => Move.turn(part))
+}
+
+// Returns a line that asks for a move that he can make. Half of them take a piece off if they can,
+// so that a few lines get deep into the cabinet.
+pub fn some_work(edit rng: Rng, cabinet: Cabinet, names: Names) -> Text {
+  allowed = every_move(cabinet).filter(move => can_do(cabinet, move))
+  removals = allowed.filter(move => move is :remove(_))
+  choices = if not removals.is_empty() and rng.chance(0.5) { removals } else { allowed }
+  match design.pick(edit rng, choices) {
+    :remove(at) => "remove {names.piece(part_at(cabinet, at))}"
+    :fit(part, at) => "fit {names.piece(part)} at {at + 1}"
+    :turn(part) => "turn {names.piece(part)}"
+    :unscrew(at) => "unscrew {names.piece(part_at(cabinet, at))}"
+    :screw(at) => "screw {names.piece(part_at(cabinet, at))}"
+  }
+}
+
+fn can_do(take cabinet: Cabinet, move: Move) -> Bool {
+  cabinet.apply(move) catch _ { return false }
+  true
+}
+
+pub fn part_at(cabinet: Cabinet, at: Size) -> Part { cabinet.places[at].part else panic("it's on") }
+
+// Works from the places alone, so that tests don't depend on `Cabinet.cover`.
+pub fn is_hidden(cabinet: Cabinet, at: Size) -> Bool {
+  behind = cabinet.manual.steps[at].behind
+  behind.size > 0 and behind.all(cover => cabinet.places[cover].part is not none)
 }
