@@ -1,0 +1,222 @@
+// Checks what the player reads against the cabinet as it stands, whole or partly apart. The truth
+// is worked out here from the places alone, and not by the code that the caller uses.
+import random
+import ./cabinet { Cabinet }
+import ./parts { Part, Screw, Shape }
+import ./samples { is_hidden, part_at, some_work }
+import ./screen
+import ./shift { Shift }
+
+// A call after a few moves.
+fn each_room() -> Shift {
+  number = u32(each(0..300))
+  var shift = Shift(number), rng = random.new(number)
+  for _ in 0..number % 12 {
+    _ = shift.handle(some_work(edit rng, shift.call.cabinet, shift.call.puzzle.names))
+    if shift.call.stage != :talking { return Shift(number) }
+  }
+
+  shift
+}
+
+fn unwrapped(text: Str) -> Text { text.words().list().join(" ") }
+
+// Returns the first thing that he'd say to this line.
+fn ask(take shift: Shift, line: Str) -> Text {
+  reply = unwrapped(shift.handle(line))
+  (said, _) = reply.cut_text(" [patience")
+  said.split_text("{shift.call.caller.first_name}: ")[1].trim()
+}
+
+fn name(shift: Shift, part: Part) -> Text { shift.call.puzzle.names.piece(part) }
+
+fn pieces_in(shift: Shift, said: Str) -> Set<Part> {
+  Set.of(Part.all.filter(part => {
+    shift.call.puzzle.names.parts().has(part)
+      and said.lower_ascii().contains(name(shift, part).lower_ascii())
+  }))
+}
+
+// Reads the number before each of his names for a screw, in the order of `Screw.all`.
+fn screws_in(shift: Shift, said: Str) -> List<Int> {
+  Screw.all.map(size => number_before(said, shift.call.puzzle.names.screw(size)))
+}
+
+fn number_before(said: Str, words: Str) -> Int {
+  (before, some(_)) = said.cut_text(" {words}") else return 0
+  (before.words().last() else "").to_int() else panic("no number before \"{words}\" in: {said}")
+}
+
+fn sizes_of(screws: [Screw]) -> List<Int> {
+  Screw.all.map(size => screws.count(screw => screw == size))
+}
+
+fn place_of(cabinet: Cabinet, part: Part) -> Size? {
+  cabinet.places.find_where(place => place.part == part)
+}
+
+fn holes_of(cabinet: Cabinet, part: Part) -> Int {
+  cabinet.manual.steps.filter(step => step.part == part)[0].holes
+}
+
+fn is_loose(cabinet: Cabinet, at: Size) -> Bool {
+  step = cabinet.manual.steps[at]
+  cabinet.places[at].screws != List.filled(step.holes, step.screw)
+}
+
+fn is_wobbly(cabinet: Cabinet, at: Size) -> Bool {
+  is_loose(cabinet, at) or cabinet.manual.steps[at].fixed_to.any(under => is_wobbly(cabinet, under))
+}
+
+// Expects that he has said just the phrases that are true.
+fn check_says(said: Str, phrases: [(Str, Bool)]) {
+  for (phrase, is_true) in phrases {
+    expect (said, phrase, said.contains(phrase)) == (said, phrase, is_true)
+  }
+}
+
+fn check_finish(said: Str, cabinet: Cabinet, part: Part) {
+  is_metal = part.shape is :metal_strip | :bent_metal
+  is_backwards = cabinet.backwards.has(part)
+  check_says(said, [
+    ("smooth side", not is_metal and not is_backwards),
+    ("rough side", not is_metal and is_backwards),
+    ("right way up", is_metal and not is_backwards),
+    ("upside down", is_metal and is_backwards),
+  ])
+}
+
+// Expects that he names one piece, which is one of those that hide this joint.
+fn check_names_a_cover(shift: Shift, said: Str, at: Size) {
+  cabinet = shift.call.cabinet
+  [cover] = pieces_in(shift, said).keys()[..] else panic("he should name one piece: {said}")
+  expect said.contains("is in the way") and is_hidden(cabinet, at)
+  expect cabinet.manual.steps[at].behind.any(behind => cabinet.places[behind].part == cover)
+}
+
+fn check_open_joint(shift: Shift, said: Str, at: Size) {
+  cabinet = shift.call.cabinet
+  part = part_at(cabinet, at)
+  screws = cabinet.places[at].screws
+  blind = max(holes_of(cabinet, part) - cabinet.manual.steps[at].holes, 0)
+    + Int(cabinet.backwards.has(part))
+  expect screws_in(shift, said) == sizes_of(screws)
+  expect number_before(said, "hole that lines up with nothing")
+      + number_before(said, "holes that line up with nothing")
+    == blind
+  expect number_before(said, "empty hole") == holes_of(cabinet, part) - blind - screws.size
+}
+
+table length_of(millimeters: Int) -> Str? {
+  15   => "my fingernail"
+  30   => "a paperclip"
+  50   => "my whole thumb"
+  else => none
+}
+
+table description(shape: Shape) -> Str {
+  :frame       => "in a square"
+  :tall_board  => "tall bit of wood"
+  :flat_board  => "flat bit of wood"
+  :sheet       => "big and thin"
+  :stick       => "skinny length of wood"
+  :metal_strip => "straight bit of metal"
+  :bent_metal  => "metal with a kink"
+  :box         => "crate with no lid"
+}
+
+test "his complaint names the screw that's in the saucer, and pieces that wobble" {
+  shift = Shift(u32(each(0..300)))
+  (cabinet, names) = (shift.call.cabinet, shift.call.puzzle.names)
+  (_, some(rest)) = unwrapped(screen.opening(shift.call)).cut_text("Hello?") else panic("he speaks")
+  (said, _) = rest.cut_text("Try \"look")
+  expect Screw.all.filter(size => said.contains(names.screw(size))) == cabinet.saucer
+  expect ask_desk(shift, "notes").ends_with("The leftover was {names.screw(cabinet.saucer[0])}.")
+  expect ask(shift, "look screw") == ask(shift, "look {names.screw(cabinet.saucer[0])}")
+
+  expect pieces_in(shift, said) == Set.of(shift.call.puzzle.wobbles)
+  for part in pieces_in(shift, said) {
+    expect place_of(cabinet, part) is some(at) and is_wobbly(cabinet, at)
+  }
+}
+
+fn ask_desk(take shift: Shift, line: Str) -> Text { shift.handle(line) }
+
+test "he gives each screw its real length" (number: u32) {
+  shift = Shift(number)
+  for size in Screw.all {
+    called = shift.call.puzzle.names.screw(size)
+    length = length_of(size.millimeters) else panic("it's a new size")
+    expect ask(shift, "look {called}") == "The {called} ones? They're about as long as {length}."
+  }
+}
+
+test "he describes each piece as it is, where it is" {
+  shift = each_room()
+  cabinet = shift.call.cabinet
+  for own in cabinet.manual.steps {
+    part = own.part
+    said = ask(shift, "look {name(shift, part)}")
+    at = place_of(cabinet, part)
+    check_says(said, Shape.all.map(shape => (description(shape), shape == part.shape)))
+    for mark in parts.Mark.all {
+      check_says(said, [("with a {mark.words}", own.mark == mark)])
+    }
+
+    for other, step in cabinet.manual.steps {
+      check_says(said, [(step.part.position, at == other)])
+    }
+
+    check_says(said, [("on the carpet", at is none)])
+    check_finish(said, cabinet, part)
+
+    fixed_to = if at is some(place) { copy cabinet.manual.steps[place].fixed_to } else { [] }
+    expect pieces_in(shift, said) == Set.of([part] + fixed_to.map(under => part_at(cabinet, under)))
+  }
+}
+
+test "he feels each wobble that's there, and no other" {
+  shift = each_room()
+  cabinet = shift.call.cabinet
+  for part in shift.call.puzzle.names.parts() {
+    said = ask(shift, "push {name(shift, part)}")
+    at = place_of(cabinet, part) else {
+      expect said.contains("along the carpet")
+      continue
+    }
+
+    check_says(said, [
+      ("Solid", not is_wobbly(cabinet, at)),
+      ("loose right at its own screws", is_loose(cabinet, at)),
+      ("Something it's fixed to", is_wobbly(cabinet, at) and not is_loose(cabinet, at)),
+    ])
+  }
+}
+
+test "he counts the screws, empty holes and blind holes of each piece that he can see" {
+  shift = each_room()
+  cabinet = shift.call.cabinet
+  for part in shift.call.puzzle.names.parts() {
+    said = ask(shift, "count {name(shift, part)}")
+    match place_of(cabinet, part) {
+      none =>
+        expect said.starts_with("It's got {holes_of(cabinet, part)} holes, and nothing in them.")
+      some(at) if is_hidden(cabinet, at) => check_names_a_cover(shift, said, at)
+      some(at) => check_open_joint(shift, said, at)
+    }
+  }
+}
+
+test "he counts the screws in view, and those in the saucer" {
+  shift = each_room()
+  cabinet = shift.call.cabinet
+  var in_view = List<Screw>()
+  for at, place in cabinet.places {
+    if not is_hidden(cabinet, at) { in_view.extend(place.screws) }
+  }
+
+  said = ask(shift, "count")
+  (seen, some(saucer)) = said.cut_text("In the saucer") else panic("he has a saucer")
+  expect screws_in(shift, seen) == sizes_of(in_view)
+  expect screws_in(shift, saucer) == sizes_of(cabinet.saucer)
+}
