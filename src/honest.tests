@@ -220,3 +220,173 @@ test "he counts the screws in view, and those in the saucer" {
   expect screws_in(shift, seen) == sizes_of(in_view)
   expect screws_in(shift, saucer) == sizes_of(cabinet.saucer)
 }
+
+test "a piece that has been turned isn't said to be as it came off" {
+  var shift = Shift(7)
+  piece = name(shift, :kick_board)
+  for verb in ["remove", "turn"] { _ = shift.handle("{verb} {piece}") }
+  check_says(ask(shift, "look {piece}"), [("rough side", true), ("as it came off", false)])
+}
+
+fn after(take shift: Shift, line: Str) -> Shift {
+  _ = shift.handle(line)
+  shift
+}
+
+// Expects that he refuses the line in these words, and that nothing moves.
+fn check_refuses(shift: Shift, line: Str, words: Str) {
+  check_says(ask(shift, line), [(words, true)])
+  next = after(shift, line).call
+  expect next.cabinet == shift.call.cabinet and next.moves_made == shift.call.moves_made
+}
+
+// Expects that he makes the move, and is honest about whether that has finished the job.
+fn check_obeys(shift: Shift, line: Str) -> Shift {
+  next = after(shift, line)
+  cabinet = next.call.cabinet
+  expect next.call.moves_made == shift.call.moves_made + 1
+
+  said = unwrapped(ask_desk(shift, line))
+  is_fixed = cabinet.floor.is_empty() and cabinet.saucer.is_empty()
+  check_says(said, [("wobbl", is_fixed)])
+  if said.cut_text("every piece on") is (_, some(rest)) {
+    expect cabinet.floor.is_empty() and screws_in(next, rest) == sizes_of(cabinet.saucer)
+  }
+
+  next
+}
+
+test "he takes off just the pieces that are free, and names what's really in the way" {
+  shift = each_room()
+  cabinet = shift.call.cabinet
+  for at, place in cabinet.places {
+    line = "remove {name(shift, place.part else continue)}"
+    said = ask(shift, line)
+    var holders = Set<Part>()
+    for other, step in cabinet.manual.steps {
+      if step.fixed_to.has(at) and cabinet.places[other].part is some(holder) {
+        holders.add(holder)
+      }
+    }
+
+    if not holders.is_empty() {
+      check_refuses(shift, line, "is holding it in place")
+      expect pieces_in(shift, said).size == 1 and holders.has_all(pieces_in(shift, said))
+    } else if is_hidden(cabinet, at) {
+      check_refuses(shift, line, "can't get the screwdriver in")
+      check_names_a_cover(shift, said, at)
+    } else {
+      expect check_obeys(shift, line).call.cabinet.places[at].part is none
+      expect screws_in(shift, said) == sizes_of(place.screws)
+    }
+  }
+}
+
+test "he works on just the screws that he can reach, and says what happened" {
+  shift = each_room()
+  cabinet = shift.call.cabinet
+  for at, place in cabinet.places {
+    part = place.part else continue
+    (unscrew, screw) = ("unscrew {name(shift, part)}", "screw {name(shift, part)}")
+    if is_hidden(cabinet, at) {
+      for line in [unscrew, screw] {
+        check_refuses(shift, line, "can't get the screwdriver in")
+        check_names_a_cover(shift, ask(shift, line), at)
+      }
+
+      continue
+    }
+
+    if place.screws.is_empty() {
+      check_refuses(shift, unscrew, "There aren't any screws in it")
+    } else {
+      expect check_obeys(shift, unscrew).call.cabinet.places[at].screws.is_empty()
+      expect screws_in(shift, ask(shift, unscrew)) == sizes_of(place.screws)
+    }
+
+    if not ask(shift, "count {name(shift, part)}").contains("empty hole") {
+      check_refuses(shift, screw, "Every hole that lines up is full")
+    } else if not cabinet.saucer.has(cabinet.manual.steps[at].screw) {
+      check_refuses(shift, screw, "nothing in the saucer is the right size")
+    } else {
+      check_open_joint(check_obeys(shift, screw), ask(shift, screw), at)
+    }
+  }
+}
+
+test "he turns and fits just the pieces that are off, where they can go" {
+  shift = each_room()
+  cabinet = shift.call.cabinet
+  for part in shift.call.puzzle.names.parts() {
+    piece = name(shift, part)
+    if not cabinet.floor.has(part) {
+      for verb in ["turn", "fit"] { check_refuses(shift, "{verb} {piece}", "take it off first") }
+      continue
+    }
+
+    for verb in ["remove", "unscrew", "screw"] {
+      check_refuses(shift, "{verb} {piece}", "here on the carpet")
+    }
+
+    turned = check_obeys(shift, "turn {piece}")
+    check_finish(ask(shift, "turn {piece}"), turned.call.cabinet, part)
+
+    for at, step in cabinet.manual.steps {
+      line = "fit {piece} at {at + 1}"
+      if step.part != part and step.part.twin() != part {
+        check_refuses(shift, line, "It doesn't go there")
+      } else if cabinet.places[at].part is some(other) {
+        check_refuses(shift, line, "There's no room")
+        expect pieces_in(shift, ask(shift, line)) == Set.of([other])
+      } else if step.fixed_to.any(under => cabinet.places[under].part is none) {
+        check_refuses(shift, line, "Something else has to go on first")
+      } else if is_hidden(cabinet, at) {
+        check_refuses(shift, line, "can't get the screwdriver in")
+        check_names_a_cover(shift, ask(shift, line), at)
+      } else {
+        fitted = check_obeys(shift, line)
+        expect fitted.call.cabinet.places[at].part == part
+        check_open_joint(fitted, ask(shift, line), at)
+      }
+    }
+  }
+}
+
+// Returns what the notes say beside a piece's name.
+fn note_on(shift: Shift, part: Part) -> Text {
+  rows = ask_desk(shift, "notes").replace("\n{" ".repeat(25)}", " ").lines().map(row => Text(row))
+  label = "  {name(shift, part)}".pad_end(25)
+  rows.filter(row => row.starts_with(label))[0].trim_prefix(label)
+}
+
+test "the notes have just what he has said, and forget a wobble after a move" {
+  shift = each_room()
+  cabinet = shift.call.cabinet
+  for own in cabinet.manual.steps {
+    part = own.part
+    at = place_of(cabinet, part)
+    expect note_on(shift, part) == if at is none { "OFF" } else { "?" }
+
+    looked = after(shift, "look {name(shift, part)}")
+    position = if at is some(place) { cabinet.manual.steps[place].part.position } else { "OFF" }
+    note = note_on(looked, part)
+    check_says(note, [(own.looks(), true), (position, true)])
+    expect (note.contains("rough side") or note.contains("upside down"))
+      == cabinet.backwards.has(part)
+
+    place = at else continue
+    pushed = after(shift, "push {name(shift, part)}")
+    expect note_on(pushed, part)
+      == if is_loose(cabinet, place) {
+        "LOOSE at its own screws"
+      } else if is_wobbly(cabinet, place) {
+        "sways with something else"
+      } else {
+        "solid"
+      }
+
+    var rng = random.new(place)
+    moved = after(pushed, some_work(edit rng, cabinet, shift.call.puzzle.names))
+    expect note_on(moved, part) is "?" | "OFF"
+  }
+}

@@ -36,7 +36,7 @@ pub fn Speaker.look(self, part: Part) -> Text {
   finish = finish_words(part.shape.is_metal, @cabinet.backwards.has(part))
   what = "{capitalized(@names.piece(part))}? It's {shape_words(part.shape)}{mark}."
   at = @cabinet.find(part)
-    else return "{what} It's on the carpet, the same way round as it came off. {finish}"
+    else return "{what} It's on the carpet, the way round that it'll go on. {finish}"
 
   step = @cabinet.manual.steps[at]
   supports = @cabinet.supports(at).map(under => Text(@names.piece(under))).sorted()
