@@ -1,7 +1,9 @@
-// A player with no inside knowledge. It reads the manual and the replies, and types lines. It
-// doesn't plan its route, but takes off whatever the caller says is in the way.
+// A player with no inside knowledge. It reads only what's printed, and types lines. It doesn't plan
+// its route, but takes off whatever the caller says is in the way.
 import ./manual { Manual }
 import ./names
+import ./reader { read_manual }
+import ./screen
 import ./shift { Shift }
 
 type Suspect { name: Text, at: Size, is_backwards: Bool, is_twin: Bool }
@@ -85,8 +87,8 @@ fn Detective.find_name(edit self, at: Size) -> Text {
   panic("nothing is in that place")
 }
 
-fn Detective.solve(edit self) {
-  for name in @names_in(@shift.call.greeting()) { _ = @follow(name) }
+fn Detective.solve(edit self, complaint: Str) {
+  for name in @names_in(complaint) { _ = @follow(name) }
   suspects = @suspects.sorted_by(suspect => suspect.at)
   first = suspects[0]
   var moved = Map<Text, Size>()
@@ -119,15 +121,27 @@ fn Detective.solve(edit self) {
 }
 
 fn play(number: u32) -> Detective {
-  shift = Shift(number)
-  puzzle = shift.call.puzzle
-  nicknames = puzzle.names.parts().map(part => Text(puzzle.names.piece(part)))
-  var detective = Detective { shift, manual: puzzle.as_built.manual, nicknames }
-  detective.solve()
+  var shift = Shift(number)
+  opening = screen.opening(shift.call)
+  manual = read_manual(opening)
+  expect read_manual(shift.handle("manual")) == manual
+
+  rows = shift.handle("notes").lines().filter(line => line.ends_with("?")).map(line => Text(line))
+  nicknames = rows.map(row => Text(row.trim_suffix("?").trim()))
+  var detective = Detective { shift, manual, nicknames }
+  detective.solve(opening.words().list().join(" "))
   detective
 }
 
-test "a methodical player fixes the cabinet and names the step in time" {
-  call = play(u32(each(0..500))).shift.call
+fn check_wins(number: u32) {
+  detective = play(number)
+  call = detective.shift.call
   expect call.cabinet.is_right() and call.is_step_named and not call.has_accused_falsely
+  expect detective.transcript.contains("[*] Fixed") and detective.transcript.contains("[*] Named")
 }
+
+test "a methodical player fixes the cabinet and names the step in time" {
+  check_wins(u32(each(0..500)))
+}
+
+test "it wins a call with any other number too" (number: u32) { check_wins(number) }
