@@ -1,6 +1,6 @@
 import ./mistakes { Mistake, build, possible }
 import ./samples {
-  back, built_properly, every_move, kick, left, manual_for, right, small_manual, top,
+  back, built_properly, every_move, kick, left, manual_for, puzzle_for, right, small_manual, top,
 }
 
 test "a sound cabinet needs no repair" {
@@ -68,4 +68,12 @@ test "trying every move finds nothing shorter" {
     if length > longest_dealt { continue }
     expect can_be_mended(cabinet, length) and not can_be_mended(cabinet, length - 1)
   }
+}
+
+test "the repair that a call names works, and trying every move finds nothing shorter" (seed: Int) {
+  puzzle = puzzle_for(seed)
+  var cabinet = copy puzzle.as_built
+  for move in puzzle.best_repair { cabinet.apply(move) }
+  expect cabinet.is_right()
+  expect not can_be_mended(puzzle.as_built, puzzle.best_repair.size - 1)
 }

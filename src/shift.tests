@@ -153,3 +153,15 @@ test "until a joint is uncovered, only a push or a blame tells what's wrong in i
     }
   }
 }
+
+test "the step in the report is the only one that the call log accepts" {
+  number = u32(each(0..60))
+  var lost = Shift(number), fixed = Shift(number)
+  (_, some(story)) = lost.handle("hang up").cut_text("At step ") else panic("it names a step")
+  (reported, _) = story.cut(',')
+  _ = type_all(edit fixed, printed_repair(number))
+  for step in 1..=fixed.call.cabinet.places.size {
+    var logged = copy fixed
+    expect logged.handle("{step}").contains("[*] Named") == ("{step}" == reported)
+  }
+}
