@@ -34,6 +34,24 @@ pub type Cabinet {
   // Each screw is in a hole.
   claim every at, place in @places { place.screws.size <= @holes_that_line_up(at) }
 
+  claim every pub method { @manual == old @manual }
+
+  // A piece only comes off if nothing that was on is fixed to it.
+  claim every pub method {
+    every at, step in @manual.steps {
+      every under in step.fixed_to {
+        if (old @places)[at].part is not none { @places[under].part == (old @places)[under].part }
+      }
+    }
+  }
+
+  // Nothing in a covered joint changes.
+  claim every pub method {
+    every at, place in @places {
+      if (old self).is_covered(at) { place == (old @places)[at] }
+    }
+  }
+
 pub type Move =
   | remove(StepIndex)     // Takes the piece off, along with its screws.
   | fit(Part, StepIndex)  // Puts a loose piece on, and screws it down.
@@ -176,20 +194,7 @@ pub fn Cabinet.is_step_right(self, at: StepIndex) -> Bool {
 
 pub fn Cabinet.apply(edit self, move: Move) {
   require @has_place_for(move)
-  claim @manual == old @manual
   claim if fails { identical(self, old self) }
-
-  // A piece only comes off if nothing that was on is fixed to it.
-  claim every at, step in @manual.steps {
-    every under in step.fixed_to {
-      if (old self).is_on(at) { @places[under].part == (old @places)[under].part }
-    }
-  }
-
-  // Nothing in a covered joint changes.
-  claim every at, place in @places {
-    if (old self).is_covered(at) { place == (old @places)[at] }
-  }
 
   // A move that should work does, and the reason for refusing any other is true.
   claim never panics
