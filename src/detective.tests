@@ -1,5 +1,5 @@
-// A player with no inside knowledge. It reads only what's printed, and types lines. It doesn't plan
-// its route, but takes off whatever the caller says is in the way.
+// A player with no inside knowledge. It reads only what's printed, and types lines. It takes off
+// whatever the caller says is in the way, unless the manual shows a much shorter way in.
 import ./manual { Manual }
 import ./names
 import ./reader { read_manual }
@@ -13,6 +13,7 @@ type Detective {
   manual: Manual,
   nicknames: List<Text>,
   pushed: Set<Text> = Set(),
+  seen_at: Map<Size, Text> = Map(),
   suspects: List<Suspect> = [],
   taken_off: List<Text> = [],
   transcript: Text = "",
@@ -40,8 +41,9 @@ fn Detective.follow(edit self, name: Str) -> Bool {
   if felt.contains("Solid") { return false }
   @pushed.add(name)
   seen = @say("look {name}")
+  at = @place_in(seen)
+  @seen_at[at] = name
   if felt.contains("its own screws") {
-    at = @place_in(seen)
     is_twin = @manual.steps[at].mark is some(mark) and not seen.contains("with a {mark.words}")
     is_backwards = seen.contains("rough side") or seen.contains("upside down")
     @suspects.push(Suspect { name, at, is_backwards, is_twin })
@@ -75,6 +77,7 @@ fn Detective.take_off(edit self, name: Str) {
 
 // Tries the names that suit the shape first, and then those that suit no shape.
 fn Detective.find_name(edit self, at: Size) -> Text {
+  if @seen_at.get(at) is some(name) { return name }
   fitting = names.names_for(@manual.steps[at].part.shape)
   guesses = @nicknames.filter(name => fitting.has(name))
     + @nicknames.filter(name => names.vague_names.has(name))
@@ -85,6 +88,32 @@ fn Detective.find_name(edit self, at: Size) -> Text {
   }
 
   panic("nothing is in that place")
+}
+
+// The steps that come off if he's asked for this one, and names the first cover of each joint.
+fn Detective.comes_with(self, at: Size) -> Set<Size> {
+  var off = Set.of([at])
+  for later, step in @manual.steps {
+    if step.fixed_to.has(at) or @manual.steps[at].behind.first() == later {
+      off.add_all(@comes_with(later))
+    }
+  }
+
+  off
+}
+
+// Opens the first suspect's joint by its other cover, if that saves taking off two pieces or more.
+fn Detective.take_shortcut(edit self, suspects: [Suspect]) {
+  [usual, other] = @manual.steps[suspects[0].at].behind[..] else return
+  var anyway = Set<Size>()
+  for suspect in suspects[1..] {
+    if @manual.steps[suspect.at].behind.first() is some(cover) { anyway = @comes_with(cover) }
+  }
+
+  if @comes_with(other).union(anyway).size + 2 <= @comes_with(usual).union(anyway).size {
+    name = @find_name(other)
+    @take_off(name)
+  }
 }
 
 fn Detective.solve(edit self, complaint: Str) {
@@ -106,6 +135,7 @@ fn Detective.solve(edit self, complaint: Str) {
       @take_off(first.name)
       _ = @say("turn {first.name}")
     } else {
+      @take_shortcut(suspects)
       if suspects.size == 2 { @insist("unscrew {first.name}") }
       for suspect in suspects {
         if not @taken_off.has(suspect.name) { @insist("screw {suspect.name}") }
@@ -145,3 +175,7 @@ test "a methodical player fixes the cabinet and names the step in time" {
 }
 
 test "it wins a call with any other number too" (number: u32) { check_wins(number) }
+
+test "it wins calls in which the way in that he names first takes too long" {
+  check_wins(each(2_322_414_500, 2_847_154_809, 3_671_660_409))
+}
