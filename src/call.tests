@@ -71,3 +71,30 @@ test "he only takes offense at being blamed for a step that he got right" (numbe
     expect call.patience == if was_right { 27 } else { 29 }
   }
 }
+
+test "blame goes by what he did, and not by what has been moved since" {
+  var call = Call(7)
+  _ = call.hear(:remove(:kick_board))
+  expect call.hear(:blame(12)).contains("exactly what I did") and call.has_accused_falsely
+}
+
+test "he owns up to the mistake that he made" {
+  var call = Call(u32(each(0..40)))
+  excuse = match call.puzzle.mistake.slip {
+    :skipped_screw => "the phone rang"
+    :backwards => "It has a FRONT?"
+    :swapped_twins => "those two are different?"
+    :shorter_screw(_) => "a screw's a screw"
+  }
+
+  expect call.hear(:blame(call.puzzle.mistake.at)).contains(excuse)
+}
+
+test "a twin goes back where it last came from" {
+  var call = Call(7)
+  for part in [Part.handle, :drawer, :left_runner, :right_runner] { _ = call.hear(:remove(part)) }
+  _ = call.hear(:fit(:left_runner, 7))
+  _ = call.hear(:remove(:left_runner))
+  _ = call.hear(:fit(:left_runner, none))
+  expect call.cabinet.find(:left_runner) == 7
+}

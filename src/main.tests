@@ -23,3 +23,10 @@ test "it answers each line until the player quits" with scenarios {
     expect result.stdout.count("Hang on...") == 1
   })
 }
+
+test "the end of input ends the game without a tally" with scenarios {
+  with_game(() => {
+    result = run_command(each("", "--call 7"), input: "count\n")
+    expect result.exit_code == 0 and result.stdout.ends_with("29, moves 0]\n\n")
+  })
+}

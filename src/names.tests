@@ -13,3 +13,12 @@ test "each shape has enough names" {
   shape = each(Shape.all)
   expect names_for(shape).size >= Part.all.count(part => part.shape == shape)
 }
+
+test "the order of his names says nothing of the manual's order, or of a screw's length" (
+  seed: Int,
+) {
+  var rng = random.new(seed)
+  names = Names.invent(edit rng, manual_for(seed))
+  expect names.parts().map(part => Text(names.piece(part))).is_sorted()
+  expect names.sizes().map(size => Text(names.screw(size))).is_sorted()
+}

@@ -165,3 +165,33 @@ test "the step in the report is the only one that the call log accepts" {
     expect logged.handle("{step}").contains("[*] Named") == ("{step}" == reported)
   }
 }
+
+test "one move too many loses the star" {
+  number = u32(each(0..40))
+  var shift = Shift(number), lines = printed_repair(number)
+  if shift.call.puzzle.mistake.slip != :skipped_screw { return }
+  at = lines.find_where(line => line.starts_with("  screw ")) else panic("it needs a screw")
+  lines.insert(at, "un{lines[at].trim()}")
+  page = type_all(edit shift, lines + ["hang up"])
+  expect page.contains("[*] Fixed") and page.contains("[ ] Found the shortest")
+}
+
+test "a cabinet that's back together but still wrong earns nothing" {
+  var shift = Shift(7)
+  kick_board = copy shift.call.puzzle.names.piece(:kick_board)
+  reply = type_all(edit shift, ["count", "remove {kick_board}", "fit {kick_board}"])
+  expect reply.ends_with("[patience {"#".repeat(27)}... 27, moves 2]")
+  page = shift.handle("hang up")
+  expect page.count("[ ]") == 3 and page.contains("0 stars from 1 call.")
+}
+
+test "quitting during a repair leaves the call unscored" {
+  var shift = Shift(7)
+  lines: List<Text> = ["blame {shift.call.puzzle.mistake.at + 1}", "quit"]
+  expect type_all(edit shift, lines).ends_with("0 stars from 0 calls.")
+}
+
+test "a name that's unclear doesn't give away the manual's" {
+  var shift = Shift(7)
+  expect shift.handle("push plank") == "That could be the long plank or the other long plank."
+}

@@ -57,3 +57,12 @@ test "his count leaves out the covered screws" {
 
   expect said.ends_with("In the saucer, I've got 1 {names.screw(:medium)} one.")
 }
+
+test "he lists what a piece is fixed to by name, and not in the manual's order" (seed: Int) {
+  var rng = random.new(seed)
+  names = Names.invent(edit rng, small_manual())
+  cabinet = built_properly(small_manual())
+  sides = [Text(names.piece(:left_side)), Text(names.piece(:right_side))].sorted()
+  expect Speaker { cabinet, names, turn: 0 }.look(:back_panel)
+    .contains("{sides[0]} and {sides[1]}.")
+}
