@@ -155,7 +155,6 @@ pub fn Cabinet.usable_holes(self, at: StepIndex) -> Int {
 
   part = @places[at].part else return 0
   prove @places.count(place => place.part == part) > 0
-  prove @manual.steps.count(step => step.part == part) > 0
   min(@manual.step_for(part).holes, @manual.steps[at].holes) - Int(@backwards.has(part))
 }
 

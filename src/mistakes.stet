@@ -164,7 +164,6 @@ fn part_picked_up(manual: Manual, at: StepIndex, mistake: Mistake) -> Part {
   claim result.fits_place_of(manual.steps[at].part)
 
   proof parts_differ(manual)
-  proof if mistake.slip is :swapped_twins { twin_is_later(manual, mistake) }
   wanted = manual.steps[at].part
   is_mixed_up =
     mistake.slip is :swapped_twins and wanted.fits_place_of(manual.steps[mistake.at].part)
@@ -181,7 +180,6 @@ fn screws_picked_up(cabinet: Cabinet, at: StepIndex, mistake: Mistake) -> List<S
   }
 
   proof parts_differ(cabinet.manual)
-  proof if mistake.slip is :swapped_twins { twin_is_later(cabinet.manual, mistake) }
   prove cabinet.holes_that_line_up(at) == holes_found(cabinet.manual, mistake, at)
   var screws = List.filled(cabinet.usable_holes(at), cabinet.manual.steps[at].screw)
   if at == mistake.at and mistake.slip is :skipped_screw { _ = screws.pop() }

@@ -94,6 +94,8 @@ fn noticed_wobbles(edit rng: Rng, cabinet: Cabinet) -> List<Part> {
 
   places = List.filled_by(cabinet.places.size, at => StepIndex(at))
   slack = places.filter(at => symptoms.is_slack(cabinet, at))
+
+  // There's a first and a last slack joint, since a screw is left over.
   prove slack.size > 0 by { symptoms.a_leftover_shows(cabinet) }
   var noticed = List<Part>()
   for done, weak in [slack[0], slack[slack.size - 1]] {

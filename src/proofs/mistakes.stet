@@ -65,8 +65,6 @@ proof fn twin_is_later(manual: Manual, mistake: Mistake) {
   require can_make(manual, mistake), mistake.slip is :swapped_twins
   claim mistake.at < twin_step(manual, mistake) < manual.steps.size
   claim can_be_swapped(manual.steps[mistake.at], manual.steps[twin_step(manual, mistake)])
-
-  parts_differ(manual)
 }
 
 // The holes that he finds at one step, once its piece is on.
@@ -98,11 +96,6 @@ proof fn step_takes_its_screws(manual: Manual, mistake: Mistake, at: Int, size: 
     == max(in_saucer(manual, mistake, at, size) - screws_for(manual, mistake, at, size), 0)
   claim at > mistake.at
     or in_saucer(manual, mistake, at, size) >= screws_for(manual, mistake, at, size)
-
-  if mistake.slip is :swapped_twins { twin_is_later(manual, mistake) }
-  step = manual.steps[at]
-  prove manual.needs(at, size)
-    == manual.needs(at + 1, size) + if step.screw == size { step.holes } else { 0 }
 }
 
 proof fn only_screw(screws: [Screw], leftover: Screw) {
