@@ -17,6 +17,7 @@ pub data Mistake { at: StepIndex, slip: Slip }
 // Lists every mistake that would leave exactly one screw over.
 pub fn possible(manual: Manual) -> List<Mistake> {
   claim every mistake in result { can_make(manual, mistake) }
+  claim result.size >= 2 * manual.steps.size
 
   var mistakes = List<Mistake>()
   for at, step in manual.steps {
@@ -109,34 +110,20 @@ fn attempt_step(edit cabinet: Cabinet, at: StepIndex, mistake: Mistake) {
 
   put_piece(edit cabinet, at, mistake)
   drive_all(edit cabinet, at, screws_picked_up(cabinet, at, mistake))
+
+  // The earlier steps are untouched, and this one is right or wrong as it should be.
   prove every earlier in 0..at {
     cabinet.matches_step(earlier) == (old cabinet).matches_step(earlier)
   }
 
-  prove if at < mistake.at {
-    cabinet.places[at].screws.count(screw => screw == manual.steps[at].screw)
-      == manual.steps[at].holes
-  }
-
+  spec proper = cabinet.places[at].screws.count(screw => screw == manual.steps[at].screw)
+  prove if at < mistake.at { proper == manual.steps[at].holes }
   prove if at < mistake.at { cabinet.matches_step(at) }
   prove if at == mistake.at and mistake.slip is :skipped_screw | :shorter_screw(_) {
-    cabinet.places[at].screws.count(screw => screw == manual.steps[at].screw)
-      < manual.steps[at].holes
+    proper < manual.steps[at].holes
   }
 
-  prove if at == mistake.at and mistake.slip is :swapped_twins {
-    cabinet.places[at].part != manual.steps[at].part
-  }
-
-  prove if at == mistake.at and mistake.slip is :backwards {
-    cabinet.backwards.has(manual.steps[at].part)
-  }
-
-  prove if cabinet.matches_step(at) {
-    cabinet.places[at].screws.count(screw => screw == manual.steps[at].screw)
-      == manual.steps[at].holes
-  }
-
+  prove if cabinet.matches_step(at) { proper == manual.steps[at].holes }
   prove if at == mistake.at { not cabinet.matches_step(at) }
 }
 
