@@ -39,24 +39,45 @@ A call earns a star for fixing the cabinet, one for naming the step with no fals
 for using no more moves than the shortest repair.
 
 ## What's proved
-These hold for the game's model of the cabinet. Putting them into the caller's words is only tested.
-- Every piece and screw in the box is either installed or loose, exactly once.
-- No piece comes off while another is fixed to it, and a move that's refused changes nothing.
-- No move puts a piece or a screw into a covered joint, or takes one out.
-- A piece's screws can be counted exactly when they aren't covered, and a count of the whole cabinet
-  finds exactly the uncovered ones.
+Of the game's model of the cabinet:
+- Every piece and screw in the box is either installed or loose, exactly once, and no piece has more
+  screws than holes that line up.
+- No piece comes off while another is fixed to it, and nothing goes into or out of a covered joint.
+- A move works exactly when it should, does what was asked, and changes no other joint. A move that's
+  refused changes nothing, and the reason is true: the piece that it names really holds or covers.
+- A piece's screws, empty holes and blind holes can be counted exactly when they aren't covered, and a
+  count of the whole cabinet finds exactly the uncovered screws.
 - A piece wobbles exactly when it's short of a proper screw, or rests on a piece that is, directly or
   through others. Nothing wobbles in a cabinet that matches its manual.
+- Every call that's dealt starts with all the pieces on and exactly one screw over, and the step to
+  blame is the first that's wrong. He has at least one wobble to complain of, and each is real.
 
-That each manual lists a part only once, and can be built in order, is checked as the manual is made.
+Of his words (src/hidden_joints.stet):
+- If two cabinets differ only in covered screws, he describes each piece and counts its screws in the
+  same words, and the notes on each piece read the same. If their saucers match too, so do his count
+  of all the screws and his refusals. That holds whether they're whole or partly apart.
+
+These proofs don't show that his words are true, and don't follow a typed line to the model or a reply
+to the screen. They leave out his remark on whether the job is finished, and how the notes are updated
+after a push or a move. A push or a blame is meant to tell you about a covered joint. Making a move and
+building the caller's cabinet are proved not to crash, but the game as a whole isn't.
+
+## What's checked as the game runs
+- Each manual lists a part only once, and can be built in order.
+- There's a fair mistake to deal. The game would stop if there weren't.
 
 ## What's only tested
-- Every mistake leaves all the pieces on and exactly one screw over, and the wobbles that he reports
-  are real.
-- What he says when he looks, or counts a piece's screws, doesn't give away a missing screw that's
-  covered.
-- Moves that should work do, and no run of requests leaves a cabinet that can't be rebuilt.
-- The shortest repair works. On a sample of cabinets, a search of every move finds none shorter.
-- Calls can be won in time. A scripted player that reads only the manual and the replies, and can guess
-  which shape a name suggests, wins calls 0 to 499.
+- Those two checks pass. The tests try each part's choices in every box, and find a fair mistake in
+  every design of the last five steps. That the earlier steps can't spoil it is reasoned, not proved.
+  `sh slow/every_call.sh tmp/main` deals all 100,000 calls that a new game can start with.
+- What you read is true. His complaint, answers and refusals, the notes and the closing report are
+  compared with the cabinet itself in 300 calls. Most of the answers are from cabinets that he has
+  since worked on.
+- The printed manual reads back as the one that the cabinet was built from.
+- Two different mistakes that are both out of sight get the same replies and notes on the screen, until
+  a joint is uncovered or a push or a blame tells them apart.
+- No run of requests leaves a cabinet that can't be rebuilt.
+- The shortest repair works. On a sample of calls, a search of every move finds none shorter.
+- Calls can be won in time. A scripted player that reads only the screen, and can guess which shape a
+  name suggests, wins calls 0 to 499 and a sample of the rest.
 - Commands, patience and stars.
