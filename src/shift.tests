@@ -195,3 +195,9 @@ test "a name that's unclear doesn't give away the manual's" {
   var shift = Shift(7)
   expect shift.handle("push plank") == "That could be the long plank or the other long plank."
 }
+
+test "asking him to hang on, or to quit fiddling, ends nothing" {
+  var shift = Shift(4242)
+  _ = shift.handle(each("hang on", "hang the surfboard back on", "quit fiddling"))
+  expect shift.call.stage == :talking and not shift.has_ended
+}
