@@ -46,13 +46,20 @@ table verb_for(word: Str) -> Verb? {
   else                                     => none
 }
 
+// A word can turn a verb into one that the game doesn't have, as in "hang on".
+table changes_meaning(verb: Verb, word: Str) -> Bool {
+  _                               | "please" => false
+  :desk(:hang_up) or :desk(:quit) | _        => true
+  _                               | _        => false
+}
+
 const filler: List<Text> = [
   "the", "a", "at", "on", "off", "in", "into", "to", "of", "from", "back", "round", "around",
   "over", "down", "up", "step", "one", "ones", "screw", "screws", "please",
 ]
 
 pub fn parse(line: Str, puzzle: Puzzle) -> Command {
-  all_words = words_of(line)
+  all_words = with_compounds_joined(words_of(line))
   [first, ..] = all_words[..] else return :nothing
   verb = verb_for(first) else {
     if all_words.size == 1 and first.to_int() is not none {
@@ -62,8 +69,11 @@ pub fn parse(line: Str, puzzle: Puzzle) -> Command {
     fail Unclear.unknown_verb
   }
 
-  words = without_filler(all_words[1..])
-  mentions_screws = all_words[1..].any(word => word == "screw" or word == "screws")
+  rest = all_words[1..]
+  if rest.any(word => changes_meaning(verb, word)) { fail Unclear.unknown_verb }
+
+  words = without_filler(rest)
+  mentions_screws = rest.any(word => word == "screw" or word == "screws")
   size = if mentions_screws and words.is_empty() {
     puzzle.leftover
   } else {
@@ -124,6 +134,11 @@ fn words_of(text: Str) -> List<Text> {
     .words()
     .map(word => copy word.trim_chars(punctuation))
     .filter(word => word != "")
+}
+
+// Some pairs of words mean something that neither does alone.
+fn with_compounds_joined(words: [Text]) -> List<Text> {
+  words_of(words.join(" ").replace("hang up", "hangup"))
 }
 
 const punctuation = ascii_set(".,!\"'")
