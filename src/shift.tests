@@ -201,3 +201,11 @@ test "asking him to hang on, or to quit fiddling, ends nothing" {
   _ = shift.handle(each("hang on", "hang the surfboard back on", "quit fiddling"))
   expect shift.call.stage == :talking and not shift.has_ended
 }
+
+test "he doesn't take a piece off when he's asked for its screws, or refit one that's put down" {
+  var shift = Shift(4242)
+  _ = shift.handle("remove the screws from the boomerang")
+  expect shift.call.cabinet.floor.is_empty()
+  _ = type_all(edit shift, ["remove the boomerang", "put the boomerang down"])
+  expect shift.call.cabinet.floor == [:handle]
+}
