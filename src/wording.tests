@@ -1,5 +1,9 @@
 // Lines that a player might really type. The game may fail to understand one, which is free, but it
 // must never do something other than what the line says.
+import ./commands { Command, Request }
+import ./parts { Part }
+import ./puzzle { Puzzle }
+import ./samples { puzzle_for }
 import ./shift { Shift }
 
 const verbs: List<Text> = [
@@ -39,6 +43,102 @@ test "no line that names a piece ends the call or the game" (number: u32) {
   for verb in verbs + farewells {
     for part in names.parts() {
       expect not ends_anything(shift, "{verb} {names.piece(part)}")
+    }
+  }
+}
+
+// Returns none if the game doesn't understand the line.
+fn understood(line: Str, puzzle: Puzzle) -> Command? {
+  commands.parse(line, puzzle) catch _ { return none }
+}
+
+fn check_means(line: Str, puzzle: Puzzle, request: Request) {
+  expect (line, understood(line, puzzle)) == (line, some(:say(request)))
+}
+
+fn check_not_mistaken(line: Str, puzzle: Puzzle, meaning: Request?) {
+  command = understood(line, puzzle) else return
+  expect (line, some(command)) == (line, meaning.map(request => Command.say(request)))
+}
+
+// Each verb with the word that may come before or after the piece, and what the pair means.
+fn phrasal_verbs(part: Part) -> List<(Text, Text, Request?)> {
+  [
+    ("take", "off", :remove(part)),
+    ("take", "down", :remove(part)),
+    ("put", "on", :fit(part, none)),
+    ("put", "back", :fit(part, none)),
+    ("put", "back in", :fit(part, none)),
+    ("put", "up", :fit(part, none)),
+    ("turn", "round", :turn(part)),
+    ("flip", "over", :turn(part)),
+    ("screw", "down", :screw(part)),
+    ("screw", "back on", :screw(part)),
+    ("tighten", "up", :screw(part)),
+    ("look", "over", :look(part)),
+    ("push", "down", :push(part)),
+    ("screw", "off", none),
+    ("put", "down", none),
+    ("put", "back down", none),
+    ("put", "off", none),
+    ("put", "round", none),
+    ("put", "around", none),
+    ("put", "over", none),
+  ]
+}
+
+test "a verb and its small word mean what they do in English, or nothing" (seed: Int) {
+  puzzle = puzzle_for(seed)
+  for part in puzzle.names.parts() {
+    name = puzzle.names.piece(part)
+    for (verb, word, meaning) in phrasal_verbs(part) {
+      for line in ["{verb} {word} {name}", "{verb} {name} {word}"] {
+        match meaning {
+          some(request) => check_means(line, puzzle, request)
+          none => check_not_mistaken(line, puzzle, none)
+        }
+      }
+    }
+  }
+}
+
+test "a piece that's sent to a step goes there or nowhere" (seed: Int) {
+  puzzle = puzzle_for(seed)
+  for part in puzzle.names.parts() {
+    for place in ["at", "on step", "at step"] {
+      line = "put {puzzle.names.piece(part)} {place}"
+      check_means("{line} 1", puzzle, :fit(part, 0))
+      check_not_mistaken("{line} one", puzzle, :fit(part, 0))
+      check_not_mistaken(line, puzzle, none)
+    }
+  }
+}
+
+table done_to_screws(verb: Str, part: Part) -> Request? {
+  "look" or "l" or "describe" or "examine" or "count" or "c" | _ => :count(part)
+  "remove" or "r" or "take" or "unscrew" or "u" | _ => :unscrew(part)
+  "fit" or "f" or "put" or "refit" or "screw" or "s" or "tighten" | _ => :screw(part)
+  _ | _ => none
+}
+
+test "a request about a piece's screws is never carried out on the piece" {
+  puzzle = puzzle_for(each(0..10))
+  for part in puzzle.names.parts() {
+    name = puzzle.names.piece(part)
+    for screws in [
+      "the screws in {name}",
+      "a screw from {name}",
+      "the ones on {name}",
+      "{name} screws",
+    ] {
+      for verb in verbs {
+        if understood(verb, puzzle) is some(:desk(_)) { continue }
+        check_not_mistaken("{verb} {screws}", puzzle, done_to_screws(verb, part))
+      }
+
+      check_means("count {screws}", puzzle, :count(part))
+      check_means("unscrew {screws}", puzzle, :unscrew(part))
+      check_means("tighten {screws}", puzzle, :screw(part))
     }
   }
 }
