@@ -23,7 +23,13 @@ pub type Request =
 
 pub type Command = nothing | desk(Desk) | say(Request)
 
-pub type Unclear = unknown_verb | needs_piece | needs_step | unknown_name | ambiguous(List<Part>)
+pub type Unclear =
+  | unknown_verb
+  | needs_piece
+  | needs_step
+  | about_screws  // Taken as a request about a piece, the line could do the wrong thing.
+  | unknown_name
+  | ambiguous(List<Part>)
 
 type Verb = desk(Desk) | look | push | count | remove | fit | turn | unscrew | screw | blame
 
@@ -46,12 +52,16 @@ table verb_for(word: Str) -> Verb? {
   else                                     => none
 }
 
-// A word can turn a verb into one that the game doesn't have, as in "hang on".
+// A word can turn a verb into one that the game doesn't have, as in "hang on" and "put down".
 table changes_meaning(verb: Verb, word: Str) -> Bool {
   _                               | "please" => false
   :desk(:hang_up) or :desk(:quit) | _        => true
+  :fit                            | "off" or "down" or "round" or "around" or "over" => true
+  :screw                          | "off"    => true
   _                               | _        => false
 }
+
+const screw_words: List<Text> = ["screw", "screws", "ones"]
 
 const filler: List<Text> = [
   "the", "a", "at", "on", "off", "in", "into", "to", "of", "from", "back", "round", "around",
@@ -73,7 +83,7 @@ pub fn parse(line: Str, puzzle: Puzzle) -> Command {
   if rest.any(word => changes_meaning(verb, word)) { fail Unclear.unknown_verb }
 
   words = without_filler(rest)
-  mentions_screws = rest.any(word => word == "screw" or word == "screws")
+  mentions_screws = rest.any(word => screw_words.has(word))
   size = if mentions_screws and words.is_empty() {
     puzzle.leftover
   } else {
@@ -85,10 +95,12 @@ pub fn parse(line: Str, puzzle: Puzzle) -> Command {
     :blame => :say(:blame(step(words.join(" "), puzzle)))
     :look if size is some(screw) => :say(:look_at_screws(screw))
     :count if size is not none or words.is_empty() => :say(:count_screws)
+    :look | :push | :remove | :fit | :turn if mentions_screws => fail Unclear.about_screws
     :fit if words.last() is some(last) and last.to_int() is not none => {
       at = step(last, puzzle)
       about(words[..words.size - 1], puzzle, part => :fit(part, at))
     }
+    :fit if rest.has("at") or rest.has("step") => fail Unclear.needs_step
     :look => about(words, puzzle, part => :look(part))
     :push => about(words, puzzle, part => :push(part))
     :count => about(words, puzzle, part => :count(part))

@@ -72,6 +72,8 @@ pub fn unclear(call: Call, problem: Unclear) -> Text {
     :unknown_verb => "That isn't a command. Try \"help\"."
     :needs_piece => "Say which piece, by his name for it."
     :needs_step => "Give a step from 1 to {call.puzzle.as_built.manual.steps.size}."
+    :about_screws =>
+      "For a piece's screws, say \"count PIECE\", \"unscrew PIECE\" or \"screw PIECE\"."
     :unknown_name => "His names are: {names.parts().map(part => names.piece(part)).join(", ")}."
     :ambiguous(parts) => "That could be {parts.map(part => names.piece(part)).join(" or ")}."
   })
