@@ -209,3 +209,10 @@ test "he doesn't take a piece off when he's asked for its screws, or refit one t
   _ = type_all(edit shift, ["remove the boomerang", "put the boomerang down"])
   expect shift.call.cabinet.floor == [:handle]
 }
+
+test "the left over screw isn't the left side, and the short screw isn't the short plank" {
+  var shift = Shift(4242)
+  expect shift.handle("look at the left over screw").contains("The dark ones?")
+  _ = shift.handle("unscrew the short screw")
+  expect shift.call.patience == 29
+}
