@@ -142,3 +142,45 @@ test "a request about a piece's screws is never carried out on the piece" {
     }
   }
 }
+
+test "the leftover screw can be called that in one word or two" (seed: Int) {
+  puzzle = puzzle_for(seed)
+  word = each("leftover", "left over", "Left  Over", "spare")
+  for screw in ["the {word}", "the {word} screw", "the screw {word}", "the one {word}"] {
+    check_means("look at {screw}", puzzle, :look_at_screws(puzzle.leftover))
+    check_means("count {screw}", puzzle, :count_screws)
+  }
+}
+
+// Every word that's only part of a name, whether that's his or the manual's.
+fn words_in_names(puzzle: Puzzle) -> List<Text> {
+  names = puzzle.names.parts().map(part => Text(puzzle.names.piece(part)))
+    + Part.all.map(part => Text(part.title))
+  words = names.flat_map(name => name.words().map(word => Text(word)))
+  Set.of(words).keys().filter(word => {
+    not [word, "the {word}", "the {word} one"].any(whole => names.has(whole))
+  })
+}
+
+test "a word that describes a screw never picks out a piece" {
+  puzzle = puzzle_for(each(0..10))
+  for word in words_in_names(puzzle) {
+    for screws in ["the {word} screw", "the {word} ones", "the screws {word}"] {
+      for verb in verbs {
+        line = "{verb} {screws}"
+        some(:say(request)) = understood(line, puzzle) else continue
+        expect (line, request is :count_screws | :look_at_screws(_)) == (line, true)
+      }
+    }
+  }
+}
+
+test "part of a name still picks out the piece that the screws are in" {
+  puzzle = puzzle_for(each(0..10))
+  link = each("in", "on", "from", "of")
+  for word in words_in_names(puzzle) {
+    if understood("unscrew {word}", puzzle) is some(:say(request)) {
+      check_means("unscrew the screws {link} the {word}", puzzle, request)
+    }
+  }
+}
