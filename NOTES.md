@@ -24,7 +24,8 @@
 - A request that he refuses costs patience, but isn't a move. So does using the manual's name for a
   part. A line that the game can't understand is free.
 - Small words such as "the" and "back" are ignored, unless they'd change the request. "put PIECE down"
-  and "remove the screws from PIECE" aren't understood, and so are free.
+  and "remove the screws from PIECE" aren't understood, and so are free. Nor is "the short screw",
+  which never means "the short plank".
 - `hang up` and `quit` can't be undone, so no other word but "please" may follow them.
 - The step to blame is the first that went wrong. Blaming a later one that it spoiled costs 1
   patience, and isn't a false accusation. Patience never rises above 30.

@@ -1,5 +1,6 @@
 // Turns a line that the player typed into a command.
 import ./manual { StepIndex }
+import ./names { Names }
 import ./parts { Part, Screw }
 import ./puzzle { Puzzle }
 
@@ -96,6 +97,8 @@ pub fn parse(line: Str, puzzle: Puzzle) -> Command {
     :look if size is some(screw) => :say(:look_at_screws(screw))
     :count if size is not none or words.is_empty() => :say(:count_screws)
     :look | :push | :remove | :fit | :turn if mentions_screws => fail Unclear.about_screws
+    :count | :unscrew | :screw if could_describe_screws(rest, puzzle.names) =>
+      fail Unclear.about_screws
     :fit if words.last() is some(last) and last.to_int() is not none => {
       at = step(last, puzzle)
       about(words[..words.size - 1], puzzle, part => :fit(part, at))
@@ -117,9 +120,8 @@ pub fn parse(line: Str, puzzle: Puzzle) -> Command {
 fn about(words: [Text], puzzle: Puzzle, request: fn(Part) -> Request) -> Command {
   if words.is_empty() or screw_named(words, puzzle) is not none { fail Unclear.needs_piece }
   names = puzzle.names
+  if piece_named_in_full(words, names) is some(part) { return :say(request(part)) }
   matches = names.parts().filter(part => has_all(names.piece(part), words))
-  exact = matches.first_where(part => without_filler(words_of(names.piece(part))) == words)
-  if exact is some(part) { return :say(request(part)) }
   match matches[..] {
     [part] => :say(request(part))
     [] => {
@@ -130,9 +132,22 @@ fn about(words: [Text], puzzle: Puzzle, request: fn(Part) -> Request) -> Command
   }
 }
 
+fn piece_named_in_full(words: [Text], names: Names) -> Part? {
+  names.parts().first_where(part => without_filler(words_of(names.piece(part))) == words)
+}
+
+// "The short screw" isn't about "the short plank". So in a line about screws, part of a name only
+// counts where it plainly says which piece they're in, as in "the screws in the short one".
+fn could_describe_screws(words: [Text], names: Names) -> Bool {
+  at = words.find_last_where(word => screw_words.has(word)) else return false
+  says_where = words.first_items(at + 2).all(word => filler.has(word))
+  not says_where and piece_named_in_full(without_filler(words), names) is none
+}
+
 fn screw_named(words: [Text], puzzle: Puzzle) -> Screw? {
-  if words.join("") is "leftover" | "spare" { return puzzle.leftover }
-  Screw.all.first_where(size => words.size == 1 and words[0] == puzzle.names.screw(size))
+  [word] = words else return none
+  if word is "leftover" | "spare" { return puzzle.leftover }
+  Screw.all.first_where(size => word == puzzle.names.screw(size))
 }
 
 fn step(word: Str, puzzle: Puzzle) -> StepIndex {
@@ -150,7 +165,7 @@ fn words_of(text: Str) -> List<Text> {
 
 // Some pairs of words mean something that neither does alone.
 fn with_compounds_joined(words: [Text]) -> List<Text> {
-  words_of(words.join(" ").replace("hang up", "hangup"))
+  words_of(words.join(" ").replace("hang up", "hangup").replace("left over", "leftover"))
 }
 
 const punctuation = ascii_set(".,!\"'")
