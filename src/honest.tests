@@ -390,3 +390,9 @@ test "the notes have just what he has said, and forget a wobble after a move" {
     expect note_on(moved, part) is "?" | "OFF"
   }
 }
+
+test "he can't measure a 30 mm screw when the box has none" {
+  shift = Shift(2)
+  expect ask_desk(shift, "manual").contains(" 0 x 30 mm")
+  expect not ask_desk(shift, "look twirly").contains("paperclip")
+}
