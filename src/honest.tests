@@ -2,6 +2,7 @@
 // is worked out here from the places alone, and not by the code that the caller uses.
 import random
 import ./cabinet { Cabinet }
+import ./names { screw_names }
 import ./parts { Part, Screw, Shape }
 import ./samples { is_hidden, part_at, some_work }
 import ./screen
@@ -395,4 +396,23 @@ test "he can't measure a 30 mm screw when the box has none" {
   shift = Shift(2)
   expect ask_desk(shift, "manual").contains(" 0 x 30 mm")
   expect not ask_desk(shift, "look twirly").contains("paperclip")
+}
+
+test "he talks of just the kinds of screw that he has" {
+  shift = each_room()
+  cabinet = shift.call.cabinet
+  in_room = cabinet.places.flat_map(place => place.screws) + cabinet.saucer
+  lengths = Set.of(in_room.map(size => Text(length_of(size.millimeters) else panic("it's new"))))
+
+  var known = Set<Text>(), measured = Set<Text>()
+  for called in screw_names {
+    (_, some(rest)) = ask_desk(shift, "look {called}").cut_text("as long as ") else continue
+    known.add(called)
+    measured.add(rest.cut('.').0)
+  }
+
+  expect measured == lengths and known.size == lengths.size
+  for line in ["notes", "count"] {
+    check_says(ask_desk(shift, line), screw_names.map(called => (called[..], known.has(called))))
+  }
 }

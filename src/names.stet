@@ -18,7 +18,7 @@ pub const vague_names: List<Text> = [
 ]
 
 // His names for the screws say nothing about their length.
-const screw_names: List<Text> = ["shiny", "pointy", "dark", "twirly", "brassy", "greasy", "posh"]
+pub const screw_names: List<Text> = ["shiny", "pointy", "dark", "twirly", "brassy", "greasy", "posh"]
 
 // A shape has at least as many names as a cabinet has pieces of that shape.
 pub fn names_for(shape: Shape) -> List<Text> {
