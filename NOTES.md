@@ -21,6 +21,7 @@
 - A call's shortest repair takes 3 to 10 moves. The mistake is never in a piece that has nothing
   covering it and nothing fixed to it.
 - He can look at and push any piece, even inside the cabinet. Only screws and their holes are hidden.
+- A box may lack one size of screw, and then he has no name for it.
 - A request that he refuses costs patience, but isn't a move. So does using the manual's name for a
   part. A line that the game can't understand is free.
 - Small words such as "the" and "back" are ignored, unless they'd change the request. "put PIECE down"

@@ -147,7 +147,7 @@ fn could_describe_screws(words: [Text], names: Names) -> Bool {
 fn screw_named(words: [Text], puzzle: Puzzle) -> Screw? {
   [word] = words else return none
   if word is "leftover" | "spare" { return puzzle.leftover }
-  Screw.all.first_where(size => word == puzzle.names.screw(size))
+  puzzle.names.sizes().first_where(size => word == puzzle.names.screw(size))
 }
 
 fn step(word: Str, puzzle: Puzzle) -> StepIndex {

@@ -20,7 +20,7 @@ test "each of his names means its own piece, and none of the manual's does" (see
     expect parse("push the {part.title}", puzzle) is :say(:jargon(_))
   }
 
-  for size in Screw.all {
+  for size in puzzle.names.sizes() {
     expect parse("look at the {puzzle.names.screw(size)} ones", puzzle)
       == :say(:look_at_screws(size))
   }

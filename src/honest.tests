@@ -40,7 +40,12 @@ fn pieces_in(shift: Shift, said: Str) -> Set<Part> {
 
 // Reads the number before each of his names for a screw, in the order of `Screw.all`.
 fn screws_in(shift: Shift, said: Str) -> List<Int> {
-  Screw.all.map(size => number_before(said, shift.call.puzzle.names.screw(size)))
+  names = shift.call.puzzle.names
+  Screw.all.map(size => if names.sizes().has(size) {
+    number_before(said, names.screw(size))
+  } else {
+    0
+  })
 }
 
 fn number_before(said: Str, words: Str) -> Int {
@@ -131,7 +136,7 @@ test "his complaint names the screw that's in the saucer, and pieces that wobble
   (cabinet, names) = (shift.call.cabinet, shift.call.puzzle.names)
   (_, some(rest)) = unwrapped(screen.opening(shift.call)).cut_text("Hello?") else panic("he speaks")
   (said, _) = rest.cut_text("Try \"look")
-  expect Screw.all.filter(size => said.contains(names.screw(size))) == cabinet.saucer
+  expect names.sizes().filter(size => said.contains(names.screw(size))) == cabinet.saucer
   expect ask_desk(shift, "notes").ends_with("The leftover was {names.screw(cabinet.saucer[0])}.")
   expect ask(shift, "look screw") == ask(shift, "look {names.screw(cabinet.saucer[0])}")
 
@@ -145,7 +150,7 @@ fn ask_desk(take shift: Shift, line: Str) -> Text { shift.handle(line) }
 
 test "he gives each screw its real length" (number: u32) {
   shift = Shift(number)
-  for size in Screw.all {
+  for size in shift.call.puzzle.names.sizes() {
     called = shift.call.puzzle.names.screw(size)
     length = length_of(size.millimeters) else panic("it's a new size")
     expect ask(shift, "look {called}") == "The {called} ones? They're about as long as {length}."

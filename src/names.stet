@@ -18,7 +18,9 @@ pub const vague_names: List<Text> = [
 ]
 
 // His names for the screws say nothing about their length.
-pub const screw_names: List<Text> = ["shiny", "pointy", "dark", "twirly", "brassy", "greasy", "posh"]
+pub const screw_names: List<Text> = [
+  "shiny", "pointy", "dark", "twirly", "brassy", "greasy", "posh",
+]
 
 // A shape has at least as many names as a cabinet has pieces of that shape.
 pub fn names_for(shape: Shape) -> List<Text> {
@@ -47,7 +49,11 @@ pub fn Names.invent(edit rng: Rng, manual: Manual) -> Names {
   }
 
   var screws = Map<Screw, Text>()
-  for at, name in rng.sample(screw_names, Screw.all.size) { screws[Screw.all[at]] = name }
+  for at, name in rng.sample(screw_names, Screw.all.size) {
+    size = Screw.all[at]
+    if manual.screw_count(size) > 0 { screws[size] = name }
+  }
+
   Names { pieces, screws }
 }
 
@@ -55,9 +61,9 @@ pub fn Names.invent(edit rng: Rng, manual: Manual) -> Names {
 pub fn Names.piece(self, part: Part) -> Str { @pieces.get(part) else panic("it came in the box") }
 
 // Returns one word, as in "the shiny ones".
-pub fn Names.screw(self, size: Screw) -> Str { @screws.get(size) else panic("each size is named") }
+pub fn Names.screw(self, size: Screw) -> Str { @screws.get(size) else panic("it came in the box") }
 
 // The manual's order would give the names away, so these two lists are alphabetical.
 pub fn Names.parts(self) -> List<Part> { @pieces.keys().sorted_by(part => @piece(part)) }
 
-pub fn Names.sizes(self) -> List<Screw> { Screw.all.sorted_by(size => @screw(size)) }
+pub fn Names.sizes(self) -> List<Screw> { @screws.keys().sorted_by(size => @screw(size)) }

@@ -6,7 +6,9 @@ test "every piece and size of screw has a name of its own" (seed: Int) {
   manual = manual_for(seed)
   names = Names.invent(edit rng, manual)
   expect Set.of(manual.steps.map(step => names.piece(step.part))).size == manual.steps.size
-  expect Set.of(Screw.all.map(size => names.screw(size))).size == 3
+  in_box = Set.of(manual.steps.map(step => step.screw))
+  expect Set.of(names.sizes()) == in_box
+  expect Set.of(in_box.keys().map(size => names.screw(size))).size == in_box.size
 }
 
 test "each shape has enough names" {
