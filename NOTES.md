@@ -4,7 +4,12 @@
 - Can the leftover screw be a harmless spare? Here it never is: every caller made exactly one
   mistake, since the game is about finding it.
 - What does "holds it in place" cover? Here a piece is held by every piece that's fixed to it, and
-  by its own screws for as long as they're covered.
+  by its own screws for as long as they're covered. A piece that has been unscrewed and left where it
+  is still holds others, and still covers them.
+- Should a number by itself accuse him? Here it means `blame` all through a call, though `help` doesn't
+  say so, and so a stray one can cost 3 patience and a star. It could count only at the call log.
+- Should the notes keep more? Here they hold only looks and pushes, and any move wipes every push, so
+  the slack joint is forgotten as the repair starts. They could keep counts, and pushes that still hold.
 
 ## Rules that must always hold
 1. Nothing gets lost or doubled: every piece and screw in the box is either installed or loose,
@@ -24,12 +29,12 @@
 - A box may lack one size of screw, and then he has no name for it.
 - A request that he refuses costs patience, but isn't a move. So does using the manual's name for a
   part. A line that the game can't understand is free.
-- Small words such as "the" and "back" are ignored, unless they'd change the request. "put PIECE down"
-  and "remove the screws from PIECE" aren't understood, and so are free. Nor is "the short screw",
-  which never means "the short plank".
+- Small words such as "the" and "back" are ignored, unless they'd change the request. So "put PIECE
+  down", "remove the screws from PIECE" and "unscrew the short screw" aren't understood.
 - `hang up` and `quit` can't be undone, so no other word but "please" may follow them.
 - The step to blame is the first that went wrong. Blaming a later one that it spoiled costs 1
-  patience, and isn't a false accusation. Patience never rises above 30.
+  patience, and isn't a false accusation. Blaming the right step again costs 1 too. Patience never
+  rises above 30.
 - A repair that's finished with his last patience counts.
 - If the cabinet is fixed before the step is named, the player gets one try at it for the call log.
 - `next` takes the call with the next number. Quitting during a repair leaves that call unscored, and

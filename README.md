@@ -80,4 +80,6 @@ building the caller's cabinet are proved not to crash, but the game as a whole i
 - The shortest repair works. On a sample of calls, a search of every move finds none shorter.
 - Calls can be won in time. A scripted player that reads only the screen, and can guess which shape a
   name suggests, wins calls 0 to 499 and a sample of the rest.
-- Commands, patience and stars.
+- A line in everyday words does what it says, or isn't understood and is free. The tests try each
+  command with a list of such wordings, so others may still be misread.
+- Patience, stars, and whether the step that you blame is accepted.
