@@ -1,16 +1,5 @@
 # Notes
 
-## Open questions about the spec
-- Can the leftover screw be a harmless spare? Here it never is: every caller made exactly one
-  mistake, since the game is about finding it.
-- What does "holds it in place" cover? Here a piece is held by every piece that's fixed to it, and
-  by its own screws for as long as they're covered. A piece that has been unscrewed and left where it
-  is still holds others, and still covers them.
-- Should a number by itself accuse him? Here it means `blame` all through a call, though `help` doesn't
-  say so, and so a stray one can cost 3 patience and a star. It could count only at the call log.
-- Should the notes keep more? Here they hold only looks and pushes, and any move wipes every push, so
-  the slack joint is forgotten as the repair starts. They could keep counts, and pushes that still hold.
-
 ## Rules that must always hold
 1. Nothing gets lost or doubled: every piece and screw in the box is either installed or loose,
    exactly once.
@@ -21,8 +10,15 @@
 5. Every call starts with every piece on and exactly one screw left over.
 6. Every call can be won by reasoning, before the caller's patience ends.
 7. When the game names the shortest repair, it works, and there's no shorter one.
+8. Every push and count in the notes is something that he said, and is still true of the cabinet.
+9. The notes give away nothing about a covered joint that he hasn't said, even by what they keep or
+   drop.
+10. The player never accuses him without saying so.
 
 ## Other rules that a player would notice
+- The leftover is never a harmless spare. Every caller made exactly one mistake.
+- A piece is held by every piece that's fixed to it, and by its own screws while they're covered.
+- A piece that's unscrewed and left where it is still holds and covers others.
 - A call's shortest repair takes 3 to 10 moves. The mistake is never in a piece that has nothing
   covering it and nothing fixed to it.
 - He can look at and push any piece, even inside the cabinet. Only screws and their holes are hidden.
@@ -32,6 +28,10 @@
 - Small words such as "the" and "back" are ignored, unless they'd change the request. So "put PIECE
   down", "remove the screws from PIECE" and "unscrew the short screw" aren't understood.
 - `hang up` and `quit` can't be undone, so no other word but "please" may follow them.
+- A question mark is ignored wherever a full stop is. Only a line with one `?` and nothing else means
+  `help`.
+- Until the cabinet is fixed or the call is over, any whole number by itself is free, and only gets a
+  hint to say "blame STEP". At the call log, it names the step.
 - The step to blame is the first that went wrong. Blaming a later one that it spoiled costs 1
   patience, and isn't a false accusation. Blaming the right step again costs 1 too. Patience never
   rises above 30.
@@ -39,3 +39,15 @@
 - If the cabinet is fixed before the step is named, the player gets one try at it for the call log.
 - `next` takes the call with the next number. Quitting during a repair leaves that call unscored, and
   the end of input ends the game without a tally. Nothing is saved.
+- A move *on* a piece is a `remove`, `turn`, `fit`, `unscrew` or `screw` of it that he carries out. A
+  request that he refuses changes no note.
+- A move on a piece drops its push from the notes. It also drops "solid" or "sways with something
+  else" from every piece that's fixed to it, directly or through others. Every other push stays, and
+  only a new push puts one back.
+- What he says a piece on the cabinet has in it, after `count PIECE`, `fit` or `screw`, is its last
+  note, as in `counted 1 dark, 1 empty hole`. That replaces any earlier count, stays when the joint is
+  covered again, and goes when the piece is removed or unscrewed. Counting a piece that's covered, or
+  on the carpet, changes no note.
+- The latest `count` of the whole cabinet ends the notes, until any move. It gives every size in the
+  box for the cabinet, and only those that are there for the saucer. It wraps if it's too long for the
+  screen.
