@@ -216,3 +216,10 @@ test "the left over screw isn't the left side, and the short screw isn't the sho
   _ = shift.handle("unscrew the short screw")
   expect shift.call.patience == 29
 }
+
+test "a question gets the same answer with its question mark, and one by itself gets help" {
+  var asked = Shift(77), told = Shift(77)
+  expect asked.handle("look elbow?") == told.handle("look elbow")
+  expect asked.call.patience == 29
+  expect asked.handle("?") == screen.help
+}
