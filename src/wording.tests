@@ -184,3 +184,38 @@ test "part of a name still picks out the piece that the screws are in" {
     }
   }
 }
+
+// Returns the line with a mark at each place where it could start or end a word, or stand alone.
+fn with_mark(line: Str, mark: Str) -> List<Text> {
+  words = line.words().map(word => Text(word))
+  var lines = List<Text>()
+  for at, word in words {
+    for marked in ["{word}{mark}", "{mark}{word}", "{word} {mark}", "{mark} {word}"] {
+      lines.push((words[..at] + [marked] + words[at + 1..]).join(" "))
+    }
+  }
+
+  lines
+}
+
+fn reply(take shift: Shift, line: Str) -> Text { shift.handle(line) }
+
+test "no punctuation around a word changes the answer to a line" {
+  shift = Shift(77)
+  mark = each(".", ",", "!", "\"", "'", "?", "??", "?!", ".?\"")
+  endings: List<Text> = ["", "elbow", "the elbow at 3", "up", "3", "left over", "giraffe"]
+  for verb in verbs.filter(verb => verb != "?") + ["3", "dance"] {
+    for ending in endings {
+      plain = reply(shift, "{verb} {ending}")
+      for line in with_mark("{verb} {ending}", mark) {
+        expect (line, reply(shift, line)) == (line, plain)
+      }
+    }
+  }
+}
+
+test "punctuation with no words says nothing, unless it's one question mark" {
+  puzzle = puzzle_for(0)
+  for line in ["?", " ?\t"] { expect commands.parse(line, puzzle) == :desk(:help) }
+  for line in [".", "...", "??", "? ?", "?!"] { expect commands.parse(line, puzzle) == :nothing }
+}
