@@ -35,7 +35,7 @@ pub type Unclear =
 type Verb = desk(Desk) | look | push | count | remove | fit | turn | unscrew | screw | blame
 
 table verb_for(word: Str) -> Verb? {
-  "help" or "h" or "?"                     => :desk(:help)
+  "help" or "h"                            => :desk(:help)
   "manual" or "m" or "instructions"        => :desk(:manual)
   "notes" or "n" or "names"                => :desk(:notes)
   "hang" or "hangup"                       => :desk(:hang_up)
@@ -70,6 +70,7 @@ const filler: List<Text> = [
 ]
 
 pub fn parse(line: Str, puzzle: Puzzle) -> Command {
+  if line.trim() == "?" { return :desk(:help) }
   all_words = with_compounds_joined(words_of(line))
   [first, ..] = all_words[..] else return :nothing
   verb = verb_for(first) else {
@@ -168,7 +169,7 @@ fn with_compounds_joined(words: [Text]) -> List<Text> {
   words_of(words.join(" ").replace("hang up", "hangup").replace("left over", "leftover"))
 }
 
-const punctuation = ascii_set(".,!\"'")
+const punctuation = ascii_set(".,!?\"'")
 
 fn without_filler(words: [Text]) -> List<Text> { words.filter(word => not filler.has(word)) }
 
