@@ -22,7 +22,11 @@ pub type Request =
   | blame(StepIndex)
   | jargon(Part)  // The player used the manual's name for a part.
 
-pub type Command = nothing | desk(Desk) | say(Request)
+pub type Command =
+  | nothing
+  | desk(Desk)
+  | say(Request)
+  | number(Text)  // A whole number by itself, of any size. Its meaning depends on the call's stage.
 
 pub type Unclear =
   | unknown_verb
@@ -74,10 +78,7 @@ pub fn parse(line: Str, puzzle: Puzzle) -> Command {
   all_words = with_compounds_joined(words_of(line))
   [first, ..] = all_words[..] else return :nothing
   verb = verb_for(first) else {
-    if all_words.size == 1 and first.to_int() is not none {
-      return :say(:blame(step(first, puzzle)))
-    }
-
+    if all_words.size == 1 and is_whole_number(first) { return :number(first) }
     fail Unclear.unknown_verb
   }
 
@@ -149,6 +150,17 @@ fn screw_named(words: [Text], puzzle: Puzzle) -> Screw? {
   [word] = words else return none
   if word is "leftover" | "spare" { return puzzle.leftover }
   puzzle.names.sizes().first_where(size => word == puzzle.names.screw(size))
+}
+
+fn is_whole_number(word: Str) -> Bool {
+  digits = word.strip_prefix("-") else word.trim_prefix("+")
+  not digits.is_empty() and digits.bytes.all(byte => byte.is_digit())
+}
+
+// Reads a number by itself as a step, for the call log.
+pub fn numbered_step(number: Str, puzzle: Puzzle) -> StepIndex {
+  if number.to_int() is none { fail Unclear.unknown_verb }
+  step(number, puzzle)
 }
 
 fn step(word: Str, puzzle: Puzzle) -> StepIndex {

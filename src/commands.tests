@@ -41,7 +41,8 @@ test "requests can be terse or polite" {
   expect parse(each("count", "count screws"), puzzle) == :say(:count_screws)
   expect parse(each("look screw", "look at the leftover screw"), puzzle)
     == :say(:look_at_screws(puzzle.leftover))
-  expect parse(each("blame 4", "blame step 4", "4"), puzzle) == :say(:blame(3))
+  expect parse(each("blame 4", "blame step 4"), puzzle) == :say(:blame(3))
+  expect parse("4", puzzle) == :number("4") and numbered_step("4", puzzle) == 3
   expect parse("hang up", puzzle) == :desk(:hang_up)
   expect parse(each("", "  "), puzzle) == :nothing
 }
@@ -59,7 +60,8 @@ test "what can't be understood says why" {
   expect parse(each("push", "push leftover", "fit 3"), puzzle) fails :needs_piece
   expect parse("push giraffe", puzzle) fails :unknown_name
   expect parse(
-    each("blame", "blame 0", "blame -1", "99", "blame 99999999999999999999"),
+    each("blame", "blame 0", "blame -1", "blame 99", "blame 99999999999999999999"),
     puzzle,
   ) fails :needs_step
+  expect numbered_step("99", puzzle) fails :needs_step
 }

@@ -11,6 +11,7 @@ pub type Shift {
   stars: Size = 0,
 }
 
+const blame_hint = "To tell him where he went wrong, say \"blame STEP\"."
 const log_question = "For the call log: which step did he first get wrong? Type its number."
 const what_next = "Type \"next\" for another call, or \"quit\"."
 
@@ -25,6 +26,14 @@ pub fn Shift.handle(edit self, line: Str) -> Text {
     :nothing => ""
     :desk(action) => @at_desk(action)
     :say(request) => @say(request)
+    :number(_) if @call.stage == :talking => blame_hint
+    :number(number) => {
+      at = commands.numbered_step(number, @call.puzzle) catch problem {
+        return screen.unclear(@call, problem)
+      }
+
+      @say(:blame(at))
+    }
   }
 }
 

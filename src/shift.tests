@@ -223,3 +223,36 @@ test "a question gets the same answer with its question mark, and one by itself 
   expect asked.call.patience == 29
   expect asked.handle("?") == screen.help
 }
+
+test "a stray number costs no patience and no star" {
+  var shift = Shift(4242)
+  for line in ["3", "7", "99"] {
+    expect shift.handle(line) == "To tell him where he went wrong, say \"blame STEP\"."
+  }
+
+  repair: List<Text> = [
+    "remove boomerang", "remove trough", "screw cat", "fit trough", "fit boomerang",
+  ]
+  expect type_all(edit shift, repair).ends_with(log_question) and shift.call.patience == 25
+  expect shift.handle("7").contains("3 stars from 1 call.")
+}
+
+test "no whole number changes anything while he's on the line" (number: Int) {
+  var before = Shift(4242)
+  _ = before.handle(each("", "remove boomerang", "blame 7"))
+  lines: List<Text> = ["{number}", "{number}{"9".repeat(20)}", "0", "-3", "+3", "007", " 3. ", "3?"]
+  for line in lines {
+    var shift = copy before
+    expect shift.handle(line) == blame_hint and shift == before
+  }
+}
+
+test "a number that isn't a step doesn't use up the call log, and none reaches a dead line" {
+  var shift = Shift(4242)
+  _ = type_all(edit shift, printed_repair(4242))
+  for ending in ["3 stars from 1 call.", "The line is dead."] {
+    for line in ["0", "-1", "17"] { expect shift.handle(line) == "Give a step from 1 to 16." }
+    expect shift.handle("9".repeat(20)) == "That isn't a command. Try \"help\"."
+    expect shift.handle("7").contains(ending)
+  }
+}

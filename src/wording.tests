@@ -219,3 +219,15 @@ test "punctuation with no words says nothing, unless it's one question mark" {
   for line in ["?", " ?\t"] { expect commands.parse(line, puzzle) == :desk(:help) }
   for line in [".", "...", "??", "? ?", "?!"] { expect commands.parse(line, puzzle) == :nothing }
 }
+
+test "a line accuses him just if it says blame" {
+  start = Shift(4242)
+  for verb in verbs + ["", "step", "at", "the", "please", "trough", "3"] {
+    for ending in ["3", "7", "7?", "step 3", "3, please"] {
+      var shift = copy start
+      _ = shift.handle("{verb} {ending}")
+      has_accused = shift.call.has_accused_falsely or shift.call.is_step_named
+      expect (verb, ending, has_accused) == (verb, ending, verb is "blame" | "b")
+    }
+  }
+}
