@@ -60,7 +60,7 @@ pub type Move =
   | screw(StepIndex)      // Fills a piece's empty holes with the screws that the manual asks for.
 
 // The place that a move works on. A piece is turned on the floor, so that has none.
-pub spec fn Move.place(self) -> StepIndex? {
+pub fn Move.place(self) -> StepIndex? {
   match self {
     :remove(at) | :fit(_, at) | :unscrew(at) | :screw(at) => at
     :turn(_) => none

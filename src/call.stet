@@ -160,7 +160,7 @@ fn Call.make(edit self, move: Move) -> Text {
 
   @cabinet.apply(move)
   @moves_made += 1
-  @notepad.note_move(@cabinet)
+  @notepad.note_move(move, @cabinet)
   said = @speaker().done(move, came_out)
   looks_finished = @cabinet.floor.is_empty() and @cabinet.saucer.size <= 1
   if looks_finished { "{said}\n{@speaker().verdict()}" } else { said }

@@ -4,7 +4,7 @@ import random
 import ./cabinet { Cabinet }
 import ./names { screw_names }
 import ./parts { Part, Screw, Shape }
-import ./samples { is_hidden, part_at, some_work }
+import ./samples { is_hidden, note_on, part_at, some_work }
 import ./screen
 import ./shift { Shift }
 
@@ -358,14 +358,18 @@ test "he turns and fits just the pieces that are off, where they can go" {
   }
 }
 
-// Returns what the notes say beside a piece's name.
-fn note_on(shift: Shift, part: Part) -> Text {
-  rows = ask_desk(shift, "notes").replace("\n{" ".repeat(25)}", " ").lines().map(row => Text(row))
-  label = "  {name(shift, part)}".pad_end(25)
-  rows.filter(row => row.starts_with(label))[0].trim_prefix(label)
+fn true_push(cabinet: Cabinet, at: Size) -> Text {
+  if is_loose(cabinet, at) { return "LOOSE at its own screws" }
+  if is_wobbly(cabinet, at) { "sways with something else" } else { "solid" }
 }
 
-test "the notes have just what he has said, and forget a wobble after a move" {
+// Whether anything differs in this place, or in one that it rests on.
+fn has_changed_below(before: Cabinet, now: Cabinet, at: Size) -> Bool {
+  before.places[at] != now.places[at]
+    or now.manual.steps[at].fixed_to.any(under => has_changed_below(before, now, under))
+}
+
+test "the notes have just what he has said, and forget a push that a move could change" {
   shift = each_room()
   cabinet = shift.call.cabinet
   for own in cabinet.manual.steps {
@@ -382,18 +386,15 @@ test "the notes have just what he has said, and forget a wobble after a move" {
 
     place = at else continue
     pushed = after(shift, "push {name(shift, part)}")
-    expect note_on(pushed, part)
-      == if is_loose(cabinet, place) {
-        "LOOSE at its own screws"
-      } else if is_wobbly(cabinet, place) {
-        "sways with something else"
-      } else {
-        "solid"
-      }
+    expect note_on(pushed, part) == true_push(cabinet, place)
 
     var rng = random.new(place)
     moved = after(pushed, some_work(edit rng, cabinet, shift.call.puzzle.names))
-    expect note_on(moved, part) is "?" | "OFF"
+    now = moved.call.cabinet
+    is_dropped = now.places[place] != cabinet.places[place]
+      or (not is_loose(cabinet, place) and has_changed_below(cabinet, now, place))
+    blank = if now.floor.has(part) { "OFF" } else { "?" }
+    expect note_on(moved, part) == if is_dropped { blank } else { true_push(now, place) }
   }
 }
 

@@ -1,0 +1,103 @@
+import random { Rng }
+import ./design { pick }
+import ./samples { note_on, part_at, some_work }
+import ./shift { Shift }
+
+fn after(take shift: Shift, lines: Str) -> Shift {
+  for line in lines.split(',') { _ = shift.handle(line) }
+  shift
+}
+
+// Returns the note on the one piece whose name has these words.
+fn note(shift: Shift, words: Str) -> Text {
+  names = shift.call.puzzle.names
+  [part] = names.parts().filter(part => names.piece(part).contains(words))[..]
+    else panic("one piece should be called {words}")
+  note_on(shift, part)
+}
+
+test "the slack joint stays in the notes as the repair starts" {
+  shift = after(Shift(4242), "push cat, push sword, push trough, count cat, remove boomerang")
+  expect note(shift, "cat") == "LOOSE at its own screws"
+  expect note(shift, "sword") == "solid"
+  expect note(shift, "trough") == "sways with something else"
+  expect note(shift, "boomerang") == "OFF"
+}
+
+test "a move drops the pushes of its piece and of what's fixed to it" {
+  shift = after(Shift(4242), "push Gerald, push plank, remove wand")
+  expect note(shift, "Gerald") == "solid" and note(shift, "short plank") == "solid"
+
+  unscrewed = after(shift, "unscrew floppy")
+  expect note(unscrewed, "Gerald") == "solid"
+  expect note(unscrewed, "short plank") == "?" and note(unscrewed, "floppy") == "?"
+  expect note(after(unscrewed, "screw floppy"), "short plank") == "?"
+}
+
+test "a piece stays loose in the notes when the one that it's fixed to is worked on" {
+  shift = after(Shift(67), "push bathtub, push elbow, count bathtub")
+  unscrewed = after(shift, "unscrew bathtub")
+  expect note(unscrewed, "bathtub") == "?"
+  expect note(unscrewed, "elbow") == "LOOSE at its own screws"
+}
+
+// The notes that a player would keep by hand, from the caller's words and the rules in NOTES.md.
+// It never reads a screw from the cabinet.
+type Paper { pushes: Map<Part, Text> = Map() }
+
+const loose = "LOOSE at its own screws"
+
+fn Paper.cross_out(edit self, moved: Part, cabinet: Cabinet) {
+  _ = @pushes.swap_remove(moved)
+  @pushes.retain((part, push) => push == loose or not is_fixed_to(cabinet, part, moved))
+}
+
+fn is_fixed_to(cabinet: Cabinet, part: Part, other: Part) -> Bool {
+  at = cabinet.find(part) else return false
+  supports = cabinet.manual.steps[at].fixed_to.map(under => part_at(cabinet, under))
+  supports.any(support => support == other or is_fixed_to(cabinet, support, other))
+}
+
+fn Paper.write_down(edit self, part: Part, said: Str) {
+  if said.contains("Solid") { @pushes[part] = "solid" }
+  if said.contains("loose right at its own screws") { @pushes[part] = loose }
+  if said.contains("Something it's fixed to") { @pushes[part] = "sways with something else" }
+}
+
+fn Paper.about(self, part: Part, cabinet: Cabinet) -> Text {
+  var facts = List<Text>()
+  if cabinet.floor.has(part) { facts.push("OFF") }
+  if @pushes.get(part) is some(push) { facts.push(push) }
+  if facts.is_empty() { "?" } else { facts.join("; ") }
+}
+
+// Returns a line about a piece, which he may well refuse, and that piece.
+fn some_request(edit rng: Rng, shift: Shift) -> (Text, Part) {
+  names = shift.call.puzzle.names
+  verbs: List<Text> = [
+    "push", "push", "push", "push", "count", "count", "remove", "fit", "turn", "unscrew", "screw",
+  ]
+  line = if rng.chance(0.35) {
+    some_work(edit rng, shift.call.cabinet, names)
+  } else {
+    "{pick(edit rng, verbs)} {names.piece(pick(edit rng, names.parts()))}"
+  }
+
+  (line, names.parts().filter(part => line.contains(names.piece(part)))[0])
+}
+
+test "the notes are those that a player would keep on paper" {
+  number = u32(each(0..300))
+  var shift = Shift(number), paper = Paper {}, rng = random.new(number)
+  while shift.call.stage == :talking {
+    (line, piece) = some_request(edit rng, shift)
+    moves_before = shift.call.moves_made
+    said = shift.handle(line).words().list().join(" ")
+    if shift.call.moves_made > moves_before { paper.cross_out(piece, shift.call.cabinet) }
+    paper.write_down(piece, said)
+
+    for part in shift.call.puzzle.names.parts() {
+      expect (line, note_on(shift, part)) == (line, paper.about(part, shift.call.cabinet))
+    }
+  }
+}
