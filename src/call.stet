@@ -131,7 +131,10 @@ fn Call.answer(edit self, request: Request) -> Text {
       @notepad.note_push(part, @cabinet)
       @speaker().push(part)
     }
-    :count(part) => @speaker().count(part)
+    :count(part) => {
+      @notepad.note_count(part, @cabinet)
+      @speaker().count(part)
+    }
     :count_screws => @speaker().count_screws()
     :jargon(part) => @speaker().jargon(part)
     :remove(part) => {

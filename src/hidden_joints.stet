@@ -66,9 +66,15 @@ pub proof fn working_shows_nothing(
   claim a.refuse(refusal) == b.refuse(refusal)
 }
 
-pub proof fn notes_show_nothing(a: Cabinet, b: Cabinet, notepad: Notepad, part: Part) {
+pub proof fn notes_show_nothing(
+  a: Cabinet,
+  b: Cabinet,
+  notepad: Notepad,
+  part: Part,
+  names: Names,
+) {
   require look_alike(a, b)
-  claim notepad.about(part, a) == notepad.about(part, b)
+  claim notepad.about(part, a, names) == notepad.about(part, b, names)
 }
 
 pub fn refusals_show_nothing(take a: Cabinet, take b: Cabinet, move: Move) -> Bool {

@@ -363,6 +363,15 @@ fn true_push(cabinet: Cabinet, at: Size) -> Text {
   if is_wobbly(cabinet, at) { "sways with something else" } else { "solid" }
 }
 
+// Expects that any count on a piece is true, and returns the rest of its note. A fit or a screw
+// leaves a count, and notepad.tests checks which pieces have one.
+fn note_before_count(shift: Shift, part: Part) -> Text {
+  note = note_on(shift, part)
+  (rest, some(count)) = note.cut_text("counted") else return note
+  check_open_joint(shift, count, place_of(shift.call.cabinet, part) else panic("it's on"))
+  if rest.is_empty() { "?" } else { rest.trim_suffix("; ") }
+}
+
 // Whether anything differs in this place, or in one that it rests on.
 fn has_changed_below(before: Cabinet, now: Cabinet, at: Size) -> Bool {
   before.places[at] != now.places[at]
@@ -375,7 +384,7 @@ test "the notes have just what he has said, and forget a push that a move could 
   for own in cabinet.manual.steps {
     part = own.part
     at = place_of(cabinet, part)
-    expect note_on(shift, part) == if at is none { "OFF" } else { "?" }
+    expect note_before_count(shift, part) == if at is none { "OFF" } else { "?" }
 
     looked = after(shift, "look {name(shift, part)}")
     position = if at is some(place) { cabinet.manual.steps[place].part.position } else { "OFF" }
@@ -386,7 +395,7 @@ test "the notes have just what he has said, and forget a push that a move could 
 
     place = at else continue
     pushed = after(shift, "push {name(shift, part)}")
-    expect note_on(pushed, part) == true_push(cabinet, place)
+    expect note_before_count(pushed, part) == true_push(cabinet, place)
 
     var rng = random.new(place)
     moved = after(pushed, some_work(edit rng, cabinet, shift.call.puzzle.names))
@@ -394,7 +403,7 @@ test "the notes have just what he has said, and forget a push that a move could 
     is_dropped = now.places[place] != cabinet.places[place]
       or (not is_loose(cabinet, place) and has_changed_below(cabinet, now, place))
     blank = if now.floor.has(part) { "OFF" } else { "?" }
-    expect note_on(moved, part) == if is_dropped { blank } else { true_push(now, place) }
+    expect note_before_count(moved, part) == if is_dropped { blank } else { true_push(now, place) }
   }
 }
 

@@ -1,16 +1,23 @@
 // The player's notepad. It has only what the caller has already said.
 import ./cabinet { Cabinet, Move }
 import ./manual { StepIndex }
-import ./parts { Part }
+import ./names { Names }
+import ./parts { Part, Screw }
 import ./symptoms { Push }
 
 // `place_of` is the part whose place it was seen in, if it was on the cabinet.
 type Sighting { place_of: Part?, is_backwards: Bool }
 
-// A push is filed under the piece's place, since it goes when the piece comes off.
-pub type Notepad { seen: Map<Part, Sighting>, felt: Map<StepIndex, Push> }
+type Count { screws: List<Screw>, empty_holes: Int, blind_holes: Int }
 
-pub fn Notepad.new() -> Notepad { Notepad { seen: Map(), felt: Map() } }
+// Pushes and counts are filed under a piece's place, since they go when the piece comes off.
+pub type Notepad {
+  seen: Map<Part, Sighting>,
+  felt: Map<StepIndex, Push>,
+  counted: Map<StepIndex, Count>,
+}
+
+pub fn Notepad.new() -> Notepad { Notepad { seen: Map(), felt: Map(), counted: Map() } }
 
 pub fn Notepad.note_look(edit self, part: Part, cabinet: Cabinet) {
   place_of = cabinet.find(part).map(at => cabinet.manual.steps[at].part)
@@ -19,6 +26,16 @@ pub fn Notepad.note_look(edit self, part: Part, cabinet: Cabinet) {
 
 pub fn Notepad.note_push(edit self, part: Part, cabinet: Cabinet) {
   if cabinet.find(part) is some(at) { @felt[at] = symptoms.push(cabinet, at) }
+}
+
+pub fn Notepad.note_count(edit self, part: Part, cabinet: Cabinet) {
+  if cabinet.find(part) is some(at) { @note_joint(at, cabinet) }
+}
+
+fn Notepad.note_joint(edit self, at: StepIndex, cabinet: Cabinet) {
+  if symptoms.inspect(cabinet, at) is :open(screws, empty_holes, blind_holes) {
+    @counted[at] = Count { screws, empty_holes, blind_holes }
+  }
 }
 
 // Drops what the move could have changed. To check what it did change would give away covered
@@ -30,9 +47,13 @@ pub fn Notepad.note_move(edit self, move: Move, cabinet: Cabinet) {
   @felt.retain((at, push) => {
     if push is :slack { at != moved } else { not symptoms.rides_on(cabinet, at, moved) }
   })
+
+  // He says what a piece has in it whenever he fits it or screws it down.
+  _ = @counted.swap_remove(moved)
+  if move is :fit(_, _) | :screw(_) { @note_joint(moved, cabinet) }
 }
 
-pub fn Notepad.about(self, part: Part, cabinet: Cabinet) -> Text {
+pub fn Notepad.about(self, part: Part, cabinet: Cabinet, names: Names) -> Text {
   var facts = List<Text>()
   if cabinet.floor.has(part) { facts.push("OFF") }
   if cabinet.find(part) is some(at) and @felt.get(at) is some(push) { facts.push(push_words(push)) }
@@ -44,7 +65,31 @@ pub fn Notepad.about(self, part: Part, cabinet: Cabinet) -> Text {
     }
   }
 
+  if cabinet.find(part) is some(at) and @counted.get(at) is some(count) {
+    facts.push(count.words(names))
+  }
+
   if facts.is_empty() { "?" } else { facts.join("; ") }
+}
+
+fn Count.words(self, names: Names) -> Text {
+  var words = "counted {screw_words(@screws, names)}"
+  if @empty_holes > 0 {
+    words += ", {@empty_holes.with_noun("empty hole", "empty holes")}"
+  }
+
+  if @blind_holes > 0 {
+    words += ", {@blind_holes.with_noun("hole that lines", "holes that line")} up with nothing"
+  }
+
+  words
+}
+
+// Returns words such as "1 greasy, 2 shiny".
+fn screw_words(screws: [Screw], names: Names) -> Text {
+  if screws.is_empty() { return "no screws" }
+  sizes = names.sizes().filter(size => screws.has(size))
+  sizes.map(size => "{screws.count(screw => screw == size)} {names.screw(size)}").join(", ")
 }
 
 table push_words(push: Push) -> Str {

@@ -16,12 +16,22 @@ fn note(shift: Shift, words: Str) -> Text {
   note_on(shift, part)
 }
 
-test "the slack joint stays in the notes as the repair starts" {
+test "the notes follow the slack joint through a repair" {
   shift = after(Shift(4242), "push cat, push sword, push trough, count cat, remove boomerang")
   expect note(shift, "cat") == "LOOSE at its own screws"
   expect note(shift, "sword") == "solid"
   expect note(shift, "trough") == "sways with something else"
   expect note(shift, "boomerang") == "OFF"
+
+  opened = after(shift, "remove trough, count cat")
+  expect note(opened, "trough") == "OFF"
+  expect note(opened, "cat") == "LOOSE at its own screws; counted 1 dark, 1 empty hole"
+
+  var closed = after(opened, "screw cat, fit trough")
+  expect closed.handle("count cat").contains("I can't see its screws.")
+  expect note(closed, "cat") == "counted 2 dark"
+  expect note(closed, "trough") == "counted 3 dark"
+  expect note(closed, "sword") == "solid"
 }
 
 test "a move drops the pushes of its piece and of what's fixed to it" {
@@ -36,14 +46,37 @@ test "a move drops the pushes of its piece and of what's fixed to it" {
 
 test "a piece stays loose in the notes when the one that it's fixed to is worked on" {
   shift = after(Shift(67), "push bathtub, push elbow, count bathtub")
+  expect note(shift, "bathtub") == "LOOSE at its own screws; counted 1 greasy, 2 shiny"
+
   unscrewed = after(shift, "unscrew bathtub")
   expect note(unscrewed, "bathtub") == "?"
   expect note(unscrewed, "elbow") == "LOOSE at its own screws"
 }
 
+test "a count is a piece's last fact, whenever it was asked" {
+  expect note(after(Shift(7), "count coffin, look coffin, push coffin"), "coffin")
+    == "LOOSE at its own screws; open box; sliding in and out at the front; rough side showing; "
+      + "counted 2 brassy, 1 hole that lines up with nothing"
+}
+
+test "a piece with no screws is counted on the cabinet, but not on the carpet" {
+  shift = after(Shift(4242), "remove wand, count wand, unscrew floppy, count floppy")
+  expect note(shift, "floppy") == "counted no screws, 2 empty holes"
+  expect note(shift, "wand") == "OFF"
+}
+
+test "a twin's notes stay with it in the other's place" {
+  opened = after(Shift(4242), "remove boomerang, remove trough, push cat, count cat")
+  swapped = after(opened, "remove cat, remove sword, turn sword, fit sword at 7")
+  expect note(swapped, "cat") == "OFF"
+  expect note(swapped, "sword") == "counted 1 dark, 2 holes that line up with nothing"
+  expect note(after(swapped, "unscrew sword, count sword"), "sword")
+    == "counted no screws, 1 empty hole, 2 holes that line up with nothing"
+}
+
 // The notes that a player would keep by hand, from the caller's words and the rules in NOTES.md.
 // It never reads a screw from the cabinet.
-type Paper { pushes: Map<Part, Text> = Map() }
+type Paper { pushes: Map<Part, Text> = Map(), counts: Map<Part, Text> = Map() }
 
 const loose = "LOOSE at its own screws"
 
@@ -62,12 +95,36 @@ fn Paper.write_down(edit self, part: Part, said: Str) {
   if said.contains("Solid") { @pushes[part] = "solid" }
   if said.contains("loose right at its own screws") { @pushes[part] = loose }
   if said.contains("Something it's fixed to") { @pushes[part] = "sways with something else" }
+  if said.contains("came out of it") or said.contains("back in the saucer") {
+    _ = @counts.swap_remove(part)
+  }
+
+  screws = between(said, "It's got ", " in it.") else return
+  var count = "counted {shortened(screws)}"
+  for sentence in said.split_text(". ") {
+    if sentence.strip_prefix("And ") is some(holes) and holes.contains("hole") {
+      count += ", {holes.trim_suffix(", for ventilation I assume")}"
+    }
+  }
+
+  @counts[part] = count
+}
+
+fn between(said: Str, start: Str, end: Str) -> Text? {
+  (_, some(rest)) = said.cut_text(start) else return none
+  (words, some(_)) = rest.cut_text(end) else return none
+  words
+}
+
+fn shortened(screws: Str) -> Text {
+  screws.replace(" ones", "").replace(" one", "").replace(" and ", ", ")
 }
 
 fn Paper.about(self, part: Part, cabinet: Cabinet) -> Text {
   var facts = List<Text>()
   if cabinet.floor.has(part) { facts.push("OFF") }
   if @pushes.get(part) is some(push) { facts.push(push) }
+  if @counts.get(part) is some(count) { facts.push(count) }
   if facts.is_empty() { "?" } else { facts.join("; ") }
 }
 

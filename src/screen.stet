@@ -59,7 +59,10 @@ pub fn spoken(call: Call, said: Str) -> Text {
 pub fn notes(call: Call) -> Text {
   names = call.puzzle.names
   var lines = names.parts().map(
-    part => labeled("  {names.piece(part)}".pad_end(25), call.notepad.about(part, call.cabinet))
+    part => labeled(
+      "  {names.piece(part)}".pad_end(25),
+      call.notepad.about(part, call.cabinet, names),
+    )
   )
   screws = names.sizes().map(size => names.screw(size)).join(", ")
   lines.push("He calls the screws {screws}. The leftover was {names.screw(call.puzzle.leftover)}.")
