@@ -135,7 +135,10 @@ fn Call.answer(edit self, request: Request) -> Text {
       @notepad.note_count(part, @cabinet)
       @speaker().count(part)
     }
-    :count_screws => @speaker().count_screws()
+    :count_screws => {
+      @notepad.note_total(@cabinet)
+      @speaker().count_screws()
+    }
     :jargon(part) => @speaker().jargon(part)
     :remove(part) => {
       at = @place_of(part)

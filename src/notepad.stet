@@ -10,11 +10,15 @@ type Sighting { place_of: Part?, is_backwards: Bool }
 
 type Count { screws: List<Screw>, empty_holes: Int, blind_holes: Int }
 
+// A count of the whole cabinet. `in_view` is in the order of `Screw.all`.
+type Total { in_view: List<Int>, saucer: List<Screw> }
+
 // Pushes and counts are filed under a piece's place, since they go when the piece comes off.
 pub type Notepad {
   seen: Map<Part, Sighting>,
   felt: Map<StepIndex, Push>,
   counted: Map<StepIndex, Count>,
+  total: Total? = none,
 }
 
 pub fn Notepad.new() -> Notepad { Notepad { seen: Map(), felt: Map(), counted: Map() } }
@@ -38,10 +42,16 @@ fn Notepad.note_joint(edit self, at: StepIndex, cabinet: Cabinet) {
   }
 }
 
+pub fn Notepad.note_total(edit self, cabinet: Cabinet) {
+  in_view = Screw.all.map(size => symptoms.visible_screws(cabinet, size))
+  @total = Total { in_view, saucer: cabinet.saucer }
+}
+
 // Drops what the move could have changed. To check what it did change would give away covered
 // joints. A piece that has been turned or refitted is noted as it is now, if it was noted at all.
 pub fn Notepad.note_move(edit self, move: Move, cabinet: Cabinet) {
   for part in @seen.keys() { @note_look(part, cabinet) }
+  @total = none
 
   moved = move.place() else return
   @felt.retain((at, push) => {
@@ -70,6 +80,12 @@ pub fn Notepad.about(self, part: Part, cabinet: Cabinet, names: Names) -> Text {
   }
 
   if facts.is_empty() { "?" } else { facts.join("; ") }
+}
+
+pub fn Notepad.about_total(self, names: Names) -> Text? {
+  total = try @total
+  in_view = names.sizes().map(size => "{total.in_view[Int(size)]} {names.screw(size)}")
+  "In view: {in_view.join(", ")}. In the saucer: {screw_words(total.saucer, names)}."
 }
 
 fn Count.words(self, names: Names) -> Text {

@@ -74,13 +74,39 @@ test "a twin's notes stay with it in the other's place" {
     == "counted no screws, 1 empty hole, 2 holes that line up with nothing"
 }
 
+test "the whole count ends the notes until he makes a move" {
+  var shift = Shift(4242)
+  blank = shift.handle("notes")
+  for line in ["count", "remove trough"] {
+    _ = shift.handle(line)
+    expect shift.handle("notes")
+      == "{blank}\nIn view: 12 brassy, 6 dark, 0 shiny. In the saucer: 1 dark."
+  }
+
+  _ = shift.handle("remove boomerang")
+  expect shift.handle("notes").ends_with("The leftover was dark.")
+}
+
+test "a whole count that's too long for the screen is wrapped" {
+  var shift = Shift(4242)
+  names = copy shift.call.puzzle.names
+  for step in shift.call.cabinet.manual.steps.reversed() {
+    _ = shift.handle("remove {names.piece(step.part)}")
+  }
+
+  _ = shift.handle("count")
+  expect shift.handle("notes")
+    .ends_with("\nIn view: 0 brassy, 0 dark, 0 shiny. In the saucer: 20 brassy, 18 dark, 8\nshiny.")
+}
+
 // The notes that a player would keep by hand, from the caller's words and the rules in NOTES.md.
 // It never reads a screw from the cabinet.
-type Paper { pushes: Map<Part, Text> = Map(), counts: Map<Part, Text> = Map() }
+type Paper { pushes: Map<Part, Text> = Map(), counts: Map<Part, Text> = Map(), total: Text? = none }
 
 const loose = "LOOSE at its own screws"
 
 fn Paper.cross_out(edit self, moved: Part, cabinet: Cabinet) {
+  @total = none
   _ = @pushes.swap_remove(moved)
   @pushes.retain((part, push) => push == loose or not is_fixed_to(cabinet, part, moved))
 }
@@ -97,6 +123,11 @@ fn Paper.write_down(edit self, part: Part, said: Str) {
   if said.contains("Something it's fixed to") { @pushes[part] = "sways with something else" }
   if said.contains("came out of it") or said.contains("back in the saucer") {
     _ = @counts.swap_remove(part)
+  }
+
+  if between(said, "I can see ", ".") is some(seen) {
+    saucer = between(said, "In the saucer, I've got ", ".") else panic("he has a saucer")
+    @total = "{shortened(seen)}. In the saucer: {shortened(saucer)}."
   }
 
   screws = between(said, "It's got ", " in it.") else return
@@ -128,7 +159,7 @@ fn Paper.about(self, part: Part, cabinet: Cabinet) -> Text {
   if facts.is_empty() { "?" } else { facts.join("; ") }
 }
 
-// Returns a line about a piece, which he may well refuse, and that piece.
+// Returns a line, which he may well refuse, and the piece that it names if it names any.
 fn some_request(edit rng: Rng, shift: Shift) -> (Text, Part) {
   names = shift.call.puzzle.names
   verbs: List<Text> = [
@@ -140,7 +171,8 @@ fn some_request(edit rng: Rng, shift: Shift) -> (Text, Part) {
     "{pick(edit rng, verbs)} {names.piece(pick(edit rng, names.parts()))}"
   }
 
-  (line, names.parts().filter(part => line.contains(names.piece(part)))[0])
+  piece = names.parts().filter(part => line.contains(names.piece(part)))[0]
+  (if rng.chance(0.1) { "count" } else { line }, piece)
 }
 
 test "the notes are those that a player would keep on paper" {
@@ -156,5 +188,8 @@ test "the notes are those that a player would keep on paper" {
     for part in shift.call.puzzle.names.parts() {
       expect (line, note_on(shift, part)) == (line, paper.about(part, shift.call.cabinet))
     }
+
+    notes = shift.handle("notes").replace("\n", " ")
+    expect notes.cut_text("In view: ").1 == paper.total
   }
 }

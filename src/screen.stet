@@ -66,6 +66,7 @@ pub fn notes(call: Call) -> Text {
   )
   screws = names.sizes().map(size => names.screw(size)).join(", ")
   lines.push("He calls the screws {screws}. The leftover was {names.screw(call.puzzle.leftover)}.")
+  if call.notepad.about_total(names) is some(total) { lines.push(paragraph(total)) }
   lines.join("\n")
 }
 
