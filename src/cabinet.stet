@@ -273,6 +273,19 @@ spec fn Cabinet.is_true_of(self, move: Move, refusal: Refusal) -> Bool {
   }
 }
 
+// Whether the move has been made, and has left every other place as it was.
+pub spec fn Cabinet.is_after(self, before: Cabinet, move: Move) -> Bool {
+  @manual == before.manual
+    and @has_place_for(move)
+    and before.allows(move)
+    and @follows(before, move)
+    and every at in 0..@places.size {
+      move.place() == at
+        or (@places[at] == before.places[at]
+          and @holes_that_line_up(at) == before.holes_that_line_up(at))
+    }
+}
+
 spec fn Cabinet.follows(self, before: Cabinet, move: Move) -> Bool {
   match move {
     :remove(at) => @places[at].part is none

@@ -41,6 +41,8 @@ pub type Call {
   came_from: Map<Part, StepIndex> = Map(),
   turn: Size = 0,
 }
+  // Every push and count in the notes is still true of the cabinet.
+  claim @notepad.is_true_of(@cabinet)
 
 // The number decides everything about the call.
 pub fn Call.new(number: u32) -> Call {
@@ -166,7 +168,7 @@ fn Call.make(edit self, move: Move) -> Text {
 
   @cabinet.apply(move)
   @moves_made += 1
-  @notepad.note_move(move, @cabinet)
+  @notepad.note_move(move, @cabinet, proof_only(old @cabinet))
   said = @speaker().done(move, came_out)
   looks_finished = @cabinet.floor.is_empty() and @cabinet.saucer.size <= 1
   if looks_finished { "{said}\n{@speaker().verdict()}" } else { said }

@@ -23,6 +23,35 @@ pub type Notepad {
 
 pub fn Notepad.new() -> Notepad { Notepad { seen: Map(), felt: Map(), counted: Map() } }
 
+// Whether he'd find the same again, if he were asked for any push or count that's noted.
+pub spec fn Notepad.is_true_of(self, cabinet: Cabinet) -> Bool {
+  (every at, push in @felt { is_true_push(push, cabinet, at) })
+    and (every at, count in @counted { count.is_true_of(cabinet, at) })
+    and if @total is some(total) { total.is_true_of(cabinet) } else { true }
+}
+
+spec fn is_true_push(push: Push, cabinet: Cabinet, at: StepIndex) -> Bool {
+  at < cabinet.places.size
+    and cabinet.places[at].part is not none
+    and (push is :slack) == symptoms.lacks_a_screw(cabinet, at)
+    and (push is not :firm) == symptoms.wobbles(cabinet, at)
+}
+
+spec fn Count.is_true_of(self, cabinet: Cabinet, at: StepIndex) -> Bool {
+  at < cabinet.places.size
+    and cabinet.places[at].part is some(part)
+    and @screws == cabinet.places[at].screws
+    and @screws.size + @empty_holes == cabinet.holes_that_line_up(at)
+    and @screws.size + @empty_holes + @blind_holes == cabinet.manual.holes_in(part)
+}
+
+spec fn Total.is_true_of(self, cabinet: Cabinet) -> Bool {
+  @saucer == cabinet.saucer and @in_view.size == Screw.all.size and every size: Screw {
+    @in_view[Int(size)]
+      == range_list(0, cabinet.places.size).sum(at => symptoms.in_view(cabinet, at, size))
+  }
+}
+
 pub fn Notepad.note_look(edit self, part: Part, cabinet: Cabinet) {
   place_of = cabinet.find(part).map(at => cabinet.manual.steps[at].part)
   @seen[part] = Sighting { place_of, is_backwards: cabinet.backwards.has(part) }
@@ -49,7 +78,10 @@ pub fn Notepad.note_total(edit self, cabinet: Cabinet) {
 
 // Drops what the move could have changed. To check what it did change would give away covered
 // joints. A piece that has been turned or refitted is noted as it is now, if it was noted at all.
-pub fn Notepad.note_move(edit self, move: Move, cabinet: Cabinet) {
+pub fn Notepad.note_move(edit self, move: Move, cabinet: Cabinet, before: ProofOnly<Cabinet>) {
+  proved require @is_true_of(before) and cabinet.is_after(before, move)
+  claim @is_true_of(cabinet)
+
   for part in @seen.keys() { @note_look(part, cabinet) }
   @total = none
 
@@ -58,8 +90,18 @@ pub fn Notepad.note_move(edit self, move: Move, cabinet: Cabinet) {
     if push is :slack { at != moved } else { not symptoms.rides_on(cabinet, at, moved) }
   })
 
+  prove every at, push in @felt { is_true_push(push, cabinet, at) } by {
+    prove is_true_push(push, before, at)
+    prove symptoms.rests_on(cabinet, at, at)
+    symptoms.other_wobbles_stay(before, cabinet, move, at)
+  }
+
   // He says what a piece has in it whenever he fits it or screws it down.
   _ = @counted.swap_remove(moved)
+  prove every at, count in @counted { count.is_true_of(cabinet, at) } by {
+    prove at != moved and count.is_true_of(before, at)
+  }
+
   if move is :fit(_, _) | :screw(_) { @note_joint(moved, cabinet) }
 }
 

@@ -1,6 +1,6 @@
 // What the caller finds when he looks, pushes and counts. These functions get only the cabinet, and
 // are never told what the mistake was.
-import ./cabinet { Cabinet }
+import ./cabinet { Cabinet, Move }
 import ./manual { StepIndex }
 import ./parts { Part, Screw }
 
@@ -51,6 +51,32 @@ proof fn uses_enough(cabinet: Cabinet, done: Int, size: Screw) {
     >= cabinet.manual.steps[..done].sum(step => if step.screw == size { step.holes } else { 0 })
 
   if done > 0 { uses_enough(cabinet, done - 1, size) }
+}
+
+pub spec fn is_affected(cabinet: Cabinet, at: Int, move: Move) -> Bool {
+  move.place() is some(moved) and rests_on(cabinet, at, moved)
+}
+
+// A move can only start or stop the wobble of a piece that rests on the one that he worked on.
+pub proof fn other_wobbles_stay(before: Cabinet, after: Cabinet, move: Move, at: Int) {
+  require after.is_after(before, move)
+  claim is_affected(after, at, move) or wobbles(after, at) == wobbles(before, at)
+
+  prove every weak in 0..after.places.size {
+    rests_on(after, at, weak) == rests_on(before, at, weak)
+  } by {
+    rests_alike(after, before, at, weak)
+  }
+}
+
+proof fn rests_alike(a: Cabinet, b: Cabinet, at: Int, other: Int) {
+  require a.manual == b.manual
+  claim rests_on(a, at, other) == rests_on(b, at, other)
+  decreases max(at, 0)
+
+  prove every under in 0..at { rests_on(a, under, other) == rests_on(b, under, other) } by {
+    rests_alike(a, b, under, other)
+  }
 }
 
 pub spec fn lacks_a_screw(cabinet: Cabinet, at: Int) -> Bool {
