@@ -38,20 +38,21 @@ pub proof fn counting_all_shows_nothing(a: Speaker, b: Speaker) {
   require see_alike(a, b), a.cabinet.saucer == b.cabinet.saucer
   claim a.count_screws() == b.count_screws()
 
-  prove every size: Screw {
-    symptoms.visible_screws(a.cabinet, size) == symptoms.visible_screws(b.cabinet, size)
-  } by {
-    places = range_list(0, a.cabinet.places.size)
-    sum_same(
-      places,
-      at => symptoms.in_view(a.cabinet, at, size),
-      at => symptoms.in_view(b.cabinet, at, size),
-    )
-  }
-
-  prove Screw.all.map(size => symptoms.visible_screws(a.cabinet, size))
-    == Screw.all.map(size => symptoms.visible_screws(b.cabinet, size))
+  same_screws_in_view(a.cabinet, b.cabinet)
   prove if a.screws(a.cabinet.saucer) returns x and b.screws(b.cabinet.saucer) returns y { x == y }
+}
+
+proof fn same_screws_in_view(a: Cabinet, b: Cabinet) {
+  require look_alike(a, b)
+  claim Screw.all.map(size => symptoms.visible_screws(a, size))
+    == Screw.all.map(size => symptoms.visible_screws(b, size))
+
+  prove every size: Screw {
+    symptoms.visible_screws(a, size) == symptoms.visible_screws(b, size)
+  } by {
+    places = range_list(0, a.places.size)
+    sum_same(places, at => symptoms.in_view(a, at, size), at => symptoms.in_view(b, at, size))
+  }
 }
 
 pub proof fn working_shows_nothing(
@@ -106,4 +107,62 @@ pub fn noting_shows_nothing(
   first.note_look(part, a)
   second.note_look(part, b)
   proof_only(identical(first, second))
+}
+
+pub fn noting_a_count_shows_nothing(
+  a: Cabinet,
+  b: Cabinet,
+  notepad: Notepad,
+  part: Part,
+) -> ProofOnly<Bool> {
+  proved require look_alike(a, b)
+  claim result
+
+  prove a.find(part) == b.find(part)
+  prove if a.find(part) is some(at) {
+    a.is_covered(at) == b.is_covered(at) and a.holes_that_line_up(at) == b.holes_that_line_up(at)
+  }
+
+  var first = copy notepad, second = copy notepad
+  first.note_count(part, a)
+  second.note_count(part, b)
+  proof_only(identical(first, second))
+}
+
+pub fn noting_the_total_shows_nothing(a: Cabinet, b: Cabinet, notepad: Notepad) -> ProofOnly<Bool> {
+  proved require look_alike(a, b) and a.saucer == b.saucer
+  claim result
+
+  proof same_screws_in_view(a, b)
+  var first = copy notepad, second = copy notepad
+  first.note_total(a)
+  second.note_total(b)
+  proof_only(identical(first, second))
+}
+
+// Which notes a move keeps and drops doesn't depend on a covered joint either.
+pub fn noting_a_move_shows_nothing(
+  a: Cabinet,
+  b: Cabinet,
+  before_a: Cabinet,
+  before_b: Cabinet,
+  notepad: Notepad,
+  move: Move,
+) -> ProofOnly<Bool> {
+  proved require look_alike(a, b) and a.is_after(before_a, move) and b.is_after(before_b, move)
+  proved require notepad.is_true_of(before_a) and notepad.is_true_of(before_b)
+  claim result
+
+  var first = copy notepad, second = copy notepad
+  first.note_move(move, a, proof_only(before_a))
+  second.note_move(move, b, proof_only(before_b))
+  if move.place() is some(moved) {
+    prove every at: StepIndex {
+      symptoms.rests_on(a, at, moved) == symptoms.rests_on(b, at, moved)
+    } by {
+      symptoms.rests_alike(a, b, at, moved)
+    }
+  }
+
+  proof_only(first.has_pushes_and_counts_of(second))
 }

@@ -82,6 +82,19 @@ pub fn Notepad.note_move(edit self, move: Move, cabinet: Cabinet, before: ProofO
   proved require @is_true_of(before) and cabinet.is_after(before, move)
   claim @is_true_of(cabinet)
 
+  // It drops just the pushes and counts that it should.
+  claim @total is none
+  claim every at: StepIndex {
+    @felt.get(at)
+      == if (old self).keeps_push(at, move, cabinet) { (old @felt).get(at) } else { none }
+  }
+
+  claim every at: StepIndex {
+    move.place() == at or @counted.get(at) == (old @counted).get(at)
+  }
+
+  claim if move.place() is some(at) { @counted.has(at) == (move is :fit(_, _) | :screw(_)) }
+
   for part in @seen.keys() { @note_look(part, cabinet) }
   @total = none
 
@@ -103,6 +116,17 @@ pub fn Notepad.note_move(edit self, move: Move, cabinet: Cabinet, before: ProofO
   }
 
   if move is :fit(_, _) | :screw(_) { @note_joint(moved, cabinet) }
+}
+
+spec fn Notepad.keeps_push(self, at: StepIndex, move: Move, cabinet: Cabinet) -> Bool {
+  move.place() != at
+    and (@felt.get(at) is some(:slack) or not symptoms.is_affected(cabinet, at, move))
+}
+
+pub spec fn Notepad.has_pushes_and_counts_of(self, other: Notepad) -> Bool {
+  @total == other.total and every at: StepIndex {
+    @felt.get(at) == other.felt.get(at) and @counted.get(at) == other.counted.get(at)
+  }
 }
 
 pub fn Notepad.about(self, part: Part, cabinet: Cabinet, names: Names) -> Text {

@@ -137,7 +137,7 @@ test "until a joint is uncovered, only a push or a blame tells what's wrong in i
   (first, second) = two_worlds(seed)
   var a = first, b = second
   names = copy a.call.puzzle.names
-  for _ in 0..6 {
+  for round in 0..6 {
     if not look_alike(a.call, b.call) { break }
     feel_alike = names.parts().filter(part => {
       a.call.cabinet.find(part) is some(at)
@@ -146,6 +146,11 @@ test "until a joint is uncovered, only a push or a blame tells what's wrong in i
 
     pushed = feel_alike.map(part => Text(names.piece(part)))
     expect all_replies(a, pushed) == all_replies(b, pushed)
+
+    // These give the moves some notes to keep or drop.
+    if round == 0 {
+      for name in pushed { expect a.handle("push {name}") == b.handle("push {name}") }
+    }
 
     noted = "look {names.piece(pick(edit rng, names.parts()))}"
     for line in [noted, some_work(edit rng, a.call.cabinet, names)] {

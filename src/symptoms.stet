@@ -69,7 +69,7 @@ pub proof fn other_wobbles_stay(before: Cabinet, after: Cabinet, move: Move, at:
   }
 }
 
-proof fn rests_alike(a: Cabinet, b: Cabinet, at: Int, other: Int) {
+pub proof fn rests_alike(a: Cabinet, b: Cabinet, at: Int, other: Int) {
   require a.manual == b.manual
   claim rests_on(a, at, other) == rests_on(b, at, other)
   decreases max(at, 0)
