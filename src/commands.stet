@@ -74,6 +74,8 @@ const filler: List<Text> = [
 ]
 
 pub fn parse(line: Str, puzzle: Puzzle) -> Command {
+  claim if succeeds and result is :say(:blame(_)) { says_blame(line) }
+
   if line.trim() == "?" { return :desk(:help) }
   all_words = with_compounds_joined(words_of(line))
   [first, ..] = all_words[..] else return :nothing
@@ -115,6 +117,10 @@ pub fn parse(line: Str, puzzle: Puzzle) -> Command {
     :unscrew => about(words, puzzle, part => :unscrew(part))
     :screw => about(words, puzzle, part => :screw(part))
   }
+}
+
+pub spec fn says_blame(line: Str) -> Bool {
+  with_compounds_joined(words_of(line)).first() is some(word) and word is "blame" | "b"
 }
 
 // Makes a request about the piece that the words name. Any words of its name will do, as long as no

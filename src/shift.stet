@@ -18,6 +18,9 @@ const what_next = "Type \"next\" for another call, or \"quit\"."
 pub fn Shift.new(first_call: u32) -> Shift { Shift { call: Call(first_call) } }
 
 pub fn Shift.handle(edit self, line: Str) -> Text {
+  // The player never accuses him without saying so.
+  claim before Call.hear(_, request) { request is not :blame(_) or commands.says_blame(line) }
+
   command = commands.parse(line, @call.puzzle) catch problem {
     return screen.unclear(@call, problem)
   }
