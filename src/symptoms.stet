@@ -61,12 +61,6 @@ pub spec fn is_affected(cabinet: Cabinet, at: Int, move: Move) -> Bool {
 pub proof fn other_wobbles_stay(before: Cabinet, after: Cabinet, move: Move, at: Int) {
   require after.is_after(before, move)
   claim is_affected(after, at, move) or wobbles(after, at) == wobbles(before, at)
-
-  prove every weak in 0..after.places.size {
-    rests_on(after, at, weak) == rests_on(before, at, weak)
-  } by {
-    rests_alike(after, before, at, weak)
-  }
 }
 
 pub proof fn rests_alike(a: Cabinet, b: Cabinet, at: Int, other: Int) {
