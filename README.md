@@ -35,6 +35,9 @@ up two pieces that look alike, or used a screw that's too short. A wobble spread
 to everything that's fixed to that piece, so follow it down. Then study the manual, since there's
 often more than one way in to a hidden joint.
 
+The notes keep what he has told you from looks, pushes and counts. A push or a count stays there until
+he makes a move that could change it.
+
 A call earns a star for fixing the cabinet, one for naming the step with no false accusation, and one
 for using no more moves than the shortest repair.
 
@@ -52,15 +55,26 @@ Of the game's model of the cabinet:
 - Every call that's dealt starts with all the pieces on and exactly one screw over, and the step to
   blame is the first that's wrong. He has at least one wobble to complain of, and each is real.
 
+Of a call:
+- Every push and count that the notepad holds is still true of the cabinet.
+- A move on a piece drops its push, any "solid" or "sways" that rests on it, and the count of the whole
+  cabinet. The piece has a count after a fit or a screw, and none after it's removed or unscrewed.
+  Every other push and count stays.
+- He hears an accusation only from a line whose first word is `blame` or `b`. Splitting the line into
+  words is only tested.
+
 Of his words (src/hidden_joints.stet):
 - If two cabinets differ only in covered screws, he describes each piece and counts its screws in the
   same words, and the notes on each piece read the same. If their saucers match too, so do his count
   of all the screws and his refusals. That holds whether they're whole or partly apart.
+- A look at a piece or a count of its screws is noted the same in both, as is the whole count if the
+  saucers match. A move that leaves them looking alike keeps and drops the same pushes and counts.
 
-These proofs don't show that his words are true, and don't follow a typed line to the model or a reply
-to the screen. They leave out his remark on whether the job is finished, and how the notes are updated
-after a push or a move. A push or a blame is meant to tell you about a covered joint. Making a move and
-building the caller's cabinet are proved not to crash, but the game as a whole isn't.
+These proofs don't show that his words, or the wording of the notes, are true. Apart from a blame, they
+don't follow a typed line to the model, and they don't follow a reply to the screen. They leave out his
+remark on whether the job is finished, and how a look's note is updated after a move. A push or a blame
+is meant to tell you about a covered joint. Making a move and building the caller's cabinet are proved
+not to crash, but the game as a whole isn't.
 
 ## What's checked as the game runs
 - Each manual lists a part only once, and can be built in order.
@@ -73,6 +87,8 @@ building the caller's cabinet are proved not to crash, but the game as a whole i
 - What you read is true. His complaint, answers and refusals, the notes and the closing report are
   compared with the cabinet itself in 300 calls. Most of the answers are from cabinets that he has
   since worked on.
+- The pushes and counts in the notes are just those that he told you. In 300 calls, they're compared
+  after every line with notes that are kept from his replies.
 - The printed manual reads back as the one that the cabinet was built from.
 - Two different mistakes that are both out of sight get the same replies and notes on the screen, until
   a joint is uncovered or a push or a blame tells them apart.
@@ -82,4 +98,5 @@ building the caller's cabinet are proved not to crash, but the game as a whole i
   name suggests, wins calls 0 to 499 and a sample of the rest.
 - A line in everyday words does what it says, or isn't understood and is free. The tests try each
   command with a list of such wordings, so others may still be misread.
+- Punctuation around a word is ignored, and a number by itself changes nothing during a repair.
 - Patience, stars, and whether the step that you blame is accepted.
