@@ -163,7 +163,7 @@ fn is_whole_number(word: Str) -> Bool {
   not digits.is_empty() and digits.bytes.all(byte => byte.is_digit())
 }
 
-// Reads a number by itself as a step, for the call log.
+// Reads a number by itself as a step, for the call log. One too large for an Int isn't a command.
 pub fn numbered_step(number: Str, puzzle: Puzzle) -> StepIndex {
   if number.to_int() is none { fail Unclear.unknown_verb }
   step(number, puzzle)
