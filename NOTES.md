@@ -14,6 +14,9 @@
 9. The notes give away nothing about a covered joint that he hasn't said, even by what they keep or
    drop.
 10. The player never accuses him without saying so.
+11. On every call of a shift, all three stars can be earned by reasoning, with no lucky guess, before
+    his patience ends.
+12. A refused push tells the player nothing about a covered joint.
 
 ## Other rules that a player would notice
 - The leftover is never a harmless spare. Every caller made exactly one mistake.
@@ -34,11 +37,21 @@
   hint to say "blame STEP". At the call log, it names the step.
 - The step to blame is the first that went wrong. Blaming a later one that it spoiled costs 1
   patience, and isn't a false accusation. Blaming the right step again costs 1 too. Patience never
-  rises above 30.
+  rises above what he started with.
 - A repair that's finished with his last patience counts.
 - If the cabinet is fixed before the step is named, the player gets one try at it for the call log.
-- `next` takes the call with the next number. Quitting during a repair leaves that call unscored, and
-  the end of input ends the game without a tally. Nothing is saved.
+- After `--call`, `next` takes the call with the next number, and 0 follows 4294967295. In a shift, it
+  counts on in the same way to the first call that suits the next row.
+- Quitting during a repair leaves that call unscored, and the end of input ends the game without a
+  tally. Neither earns a rank, even at the fifth call's log. Nothing is saved.
+- A call of a shift has the cabinet, mistake, names, caller and greeting that `--call` gives it. He
+  announces each trouble after the greeting, in a paragraph of its own.
+- The mistakes that could make a call unsettled are all those that would leave his size of screw over
+  and make each piece that he complains of wobble, even ones that the game would never deal. Each
+  wrong length of screw is a separate mistake.
+- In a hurry, the meter and his moods keep their scale of 30.
+- In plaster, he names the cover that `count` would. Whatever his troubles, he'll push a piece that's
+  on the carpet.
 - A move *on* a piece is a `remove`, `turn`, `fit`, `unscrew` or `screw` of it that he carries out. A
   request that he refuses changes no note.
 - A move on a piece drops its push from the notes. It also drops "solid" or "sways with something
@@ -51,3 +64,5 @@
 - The latest `count` of the whole cabinet ends the notes, until any move. It gives every size in the
   box for the cabinet, and only those that are there for the saucer. It wraps if it's too long for the
   screen.
+- Once he has told a screw's length, the notes give it after his name for that screw, as `fingernail`,
+  `paperclip` or `thumb`, for the rest of the call. That line wraps too.
