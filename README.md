@@ -36,7 +36,7 @@ to everything that's fixed to that piece, so follow it down. Then study the manu
 often more than one way in to a hidden joint.
 
 The notes keep what he has told you from looks, pushes and counts. A push or a count stays there until
-he makes a move that could change it.
+he makes a move that could change it. A screw's length stays for the whole call.
 
 A call earns a star for fixing the cabinet, one for naming the step with no false accusation, and one
 for using no more moves than the shortest repair.

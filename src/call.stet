@@ -128,7 +128,10 @@ fn Call.answer(edit self, request: Request) -> Text {
       @notepad.note_look(part, @cabinet)
       @speaker().look(part)
     }
-    :look_at_screws(size) => @speaker().look_at_screws(size)
+    :look_at_screws(size) => {
+      @notepad.note_length(size)
+      @speaker().look_at_screws(size)
+    }
     :push(part) => {
       @notepad.note_push(part, @cabinet)
       @speaker().push(part)

@@ -19,6 +19,7 @@ pub type Notepad {
   felt: Map<StepIndex, Push>,
   counted: Map<StepIndex, Count>,
   total: Total? = none,
+  measured: Set<Screw> = Set(),
 }
 
 pub fn Notepad.new() -> Notepad { Notepad { seen: Map(), felt: Map(), counted: Map() } }
@@ -56,6 +57,8 @@ pub fn Notepad.note_look(edit self, part: Part, cabinet: Cabinet) {
   place_of = cabinet.find(part).map(at => cabinet.manual.steps[at].part)
   @seen[part] = Sighting { place_of, is_backwards: cabinet.backwards.has(part) }
 }
+
+pub fn Notepad.note_length(edit self, size: Screw) { @measured.add(size) }
 
 pub fn Notepad.note_push(edit self, part: Part, cabinet: Cabinet) {
   if cabinet.find(part) is some(at) { @felt[at] = symptoms.push(cabinet, at) }
@@ -148,6 +151,12 @@ pub fn Notepad.about(self, part: Part, cabinet: Cabinet, names: Names) -> Text {
   if facts.is_empty() { "?" } else { facts.join("; ") }
 }
 
+// Returns his name for a screw, and its length if he has told it.
+pub fn Notepad.about_screw(self, size: Screw, names: Names) -> Text {
+  name = names.screw(size)
+  if @measured.has(size) { "{name} ({length_word(size)})" } else { name }
+}
+
 pub fn Notepad.about_total(self, names: Names) -> Text? {
   total = try @total
   in_view = names.sizes().map(size => "{total.in_view[Int(size)]} {names.screw(size)}")
@@ -178,4 +187,10 @@ table push_words(push: Push) -> Str {
   :firm    => "solid"
   :slack   => "LOOSE at its own screws"
   :carried => "sways with something else"
+}
+
+table length_word(size: Screw) -> Str {
+  :short  => "fingernail"
+  :medium => "paperclip"
+  :long   => "thumb"
 }

@@ -99,6 +99,28 @@ test "a whole count that's too long for the screen is wrapped" {
     .ends_with("\nIn view: 0 brassy, 0 dark, 0 shiny. In the saucer: 20 brassy, 18 dark, 8\nshiny.")
 }
 
+test "a screw's length stays in the notes for the rest of the call, and wraps" {
+  var shift = after(Shift(4257), "look twirly, look dark, remove floppy")
+  expect shift.handle("notes").ends_with(
+    "\nHe calls the screws dark (fingernail), greasy, twirly (thumb). The leftover\nwas dark."
+  )
+
+  shift = after(shift, "hang up, next")
+  expect not shift.handle("notes").contains("(")
+}
+
+test "the notes give just the length that he told, for the screw that he was asked about" {
+  var shift = Shift(u32(each(0..40)))
+  names = copy shift.call.puzzle.names
+  for told, size in names.sizes() {
+    expect shift.handle("notes").count("(") == told
+    said = shift.handle("look {names.screw(size)}").replace("\n", " ")
+    length = (between(said, "as long as ", ".") else panic("he measures it")).words().last()
+    notes = shift.handle("notes").replace("\n", " ")
+    expect between(notes, "{names.screw(size)} (", ")") == length
+  }
+}
+
 // The notes that a player would keep by hand, from the caller's words and the rules in NOTES.md.
 // It never reads a screw from the cabinet.
 type Paper { pushes: Map<Part, Text> = Map(), counts: Map<Part, Text> = Map(), total: Text? = none }

@@ -64,8 +64,9 @@ pub fn notes(call: Call) -> Text {
       call.notepad.about(part, call.cabinet, names),
     )
   )
-  screws = names.sizes().map(size => names.screw(size)).join(", ")
-  lines.push("He calls the screws {screws}. The leftover was {names.screw(call.puzzle.leftover)}.")
+  screws = names.sizes().map(size => call.notepad.about_screw(size, names)).join(", ")
+  leftover = names.screw(call.puzzle.leftover)
+  lines.push(paragraph("He calls the screws {screws}. The leftover was {leftover}."))
   if call.notepad.about_total(names) is some(total) { lines.push(paragraph(total)) }
   lines.join("\n")
 }
