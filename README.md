@@ -31,9 +31,9 @@ Call 4242 might go like this:
 
 He starts with 30 patience, and each request costs 1. Blaming the right step wins back 3, and blaming
 one that he got right costs 3. He made one mistake: he skipped a screw, put a piece on backwards, mixed
-up two pieces that look alike, or used a screw that's too short. A wobble spreads from the slack joint
-to everything that's fixed to that piece, so follow it down. Then study the manual, since there's
-often more than one way in to a hidden joint.
+up two pieces that look alike, or used a screw that's too short. The leftover is always the size that
+the wrong step takes. A wobble spreads from the slack joint to everything that's fixed to that piece,
+so follow it down. Then study the manual, since there's often more than one way in to a hidden joint.
 
 The notes keep what he has told you from looks, pushes and counts. A push or a count stays there until
 he makes a move that could change it. A screw's length stays for the whole call.

@@ -9,6 +9,10 @@ pub const help = """
   You have the manual. He has the cabinet, and his own names for its pieces.
   Use his names. One word will do, as in "push bent" for the bent thing.
 
+  He made one mistake. He skipped a screw, put a piece on backwards, mixed up
+  two pieces that look alike, or used a screw that's too short. The leftover
+  is always the size that the wrong step takes.
+
   Ask him (each costs 1 patience):
     look PIECE      what it's like, where it is, and what it's fixed to
     look screw      how long the leftover is. His names for screws work too

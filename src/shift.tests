@@ -261,3 +261,20 @@ test "a number that isn't a step doesn't use up the call log, and none reaches a
     expect shift.handle("7").contains(ending)
   }
 }
+
+test "the help names the four kinds of mistake, and says what the leftover shows" {
+  var shift = Shift(7)
+  expect shift.handle("help")
+    .words()
+    .list()
+    .join(" ")
+    .contains(
+      each(
+        "skipped a screw",
+        "put a piece on backwards",
+        "mixed up two pieces",
+        "used a screw that's too short",
+        "The leftover is always the size that the wrong step takes.",
+      )
+    )
+}
