@@ -9,8 +9,10 @@ import ./notepad { Notepad }
 import ./parts { Part }
 import ./puzzle { Puzzle }
 import ./speech { Speaker }
+import ./troubles { Trouble, refusal_to_push }
 
 pub const full_patience = 30
+const hurried_patience = 20
 pub type Patience = Int where 0 <= it <= full_patience
 
 // He loses this much patience if he's blamed for a step that he got right, and gains it, once, when
@@ -31,9 +33,10 @@ pub type Call {
   pub readonly number: u32,
   pub readonly caller: Caller,
   pub readonly puzzle: Puzzle,
+  pub readonly troubles: List<Trouble>,
   pub readonly cabinet: Cabinet,
   pub readonly stage: Stage = :talking,
-  pub readonly patience: Patience = full_patience,
+  pub readonly patience: Patience,
   pub readonly moves_made: Size = 0,
   pub readonly is_step_named: Bool = false,
   pub readonly has_accused_falsely: Bool = false,
@@ -44,19 +47,32 @@ pub type Call {
   // Every push and count in the notes is still true of the cabinet.
   claim @notepad.is_true_of(@cabinet)
 
-// The number decides everything about the call.
-pub fn Call.new(number: u32) -> Call {
+// The number decides everything about the call, apart from its troubles.
+pub fn Call.new(number: u32, troubles: [Trouble] = []) -> Call {
   var rng = random.new(number)
   dealt = puzzle.deal(edit rng)
-  Call.about(dealt, number, pick(edit rng, Caller.all))
+  Call.about(dealt, number, pick(edit rng, Caller.all), troubles)
 }
 
-pub fn Call.about(take dealt: Puzzle, number: u32, caller: Caller) -> Call {
-  Call { number, caller, cabinet: dealt.as_built, puzzle: dealt }
+pub fn Call.about(
+  take dealt: Puzzle,
+  number: u32,
+  caller: Caller,
+  troubles: [Trouble] = [],
+) -> Call {
+  patience = most_patience(troubles)
+  Call { number, caller, troubles, patience, cabinet: dealt.as_built, puzzle: dealt }
+}
+
+// He starts with this much, and never has more.
+fn most_patience(troubles: [Trouble]) -> Patience {
+  if troubles.has(:hurry) { hurried_patience } else { full_patience }
 }
 
 pub fn Call.greeting(self) -> Text {
-  "Hello? {speech.complaint(@puzzle)} {remark(@caller, :calm)}"
+  var said = "Hello? {speech.complaint(@puzzle)} {remark(@caller, :calm)}"
+  for trouble in @troubles { said += "\n{trouble.announcement}" }
+  said
 }
 
 // Returns what the caller says to a request.
@@ -68,7 +84,7 @@ pub fn Call.hear(edit self, request: Request) -> Text {
   cost = @cost(request)
   var said = @answer(request) catch refusal { @speaker().refuse(refusal) }
   @turn += 1
-  @patience = (@patience - cost).clamp(0, full_patience)
+  @patience = (@patience - cost).clamp(0, most_patience(@troubles))
   if @cabinet.is_right() {
     @stage = if @is_step_named { :over } else { :logging }
     return said
@@ -132,6 +148,8 @@ fn Call.answer(edit self, request: Request) -> Text {
       @notepad.note_length(size)
       @speaker().look_at_screws(size)
     }
+    :push(part) if refusal_to_push(@troubles, @cabinet, part) is some(refusal) =>
+      @speaker().refuse_push(refusal)
     :push(part) => {
       @notepad.note_push(part, @cabinet)
       @speaker().push(part)

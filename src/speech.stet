@@ -8,6 +8,7 @@ import ./names { Names }
 import ./parts { Part, Screw, Shape }
 import ./puzzle { Puzzle }
 import ./symptoms
+import ./troubles { PushRefusal }
 
 // `turn` counts his answers so far, and keeps him from always saying things the same way.
 pub data Speaker { cabinet: read Cabinet, names: read Names, turn: Size }
@@ -66,6 +67,13 @@ pub fn Speaker.push(self, part: Part) -> Text {
       "It's on tight, and it still sways. Something it's fixed to is going too.",
       "There goes my tea. It's on tight, mind. Something it's fixed to is swaying.",
     ])
+  }
+}
+
+pub fn Speaker.refuse_push(self, refusal: PushRefusal) -> Text {
+  match refusal {
+    :frightened => "I told you, I'm not pushing it."
+    :covered_by(cover) => "I can't get my arm in. {capitalized(@name_at(cover))} is in the way."
   }
 }
 
