@@ -6,8 +6,9 @@ everything right. Find the step that he got wrong, and talk him through the shor
 can before his patience ends.
 
     stet build
-    tmp/main                # a new call
-    tmp/main --call 4242    # the same call every time
+    tmp/main                # a new shift of five calls
+    tmp/main --shift 4255   # the same shift every time
+    tmp/main --call 4242    # the same call every time, then the next, with no troubles and no end
 
 Call 4242 might go like this:
 
@@ -40,6 +41,29 @@ he makes a move that could change it. A screw's length stays for the whole call.
 
 A call earns a star for fixing the cabinet, one for naming the step with no false accusation, and one
 for using no more moves than the shortest repair.
+
+## A shift
+The calls get harder, since each caller after the first has his own troubles.
+
+| Call | Troubles | Which call it is |
+|-|-|-|
+| 1 | none | the one with the shift's number |
+| 2 | hurry | the next whose shortest repair is 7 moves or fewer |
+| 3 | plaster | the next that's settled |
+| 4 | fright | the next that's settled |
+| 5 | hurry, fright, checked | the next that's settled, in which he skipped a screw or used one too short |
+
+- **Hurry:** he starts with 20 patience, and never has more.
+- **Plaster:** he can only push a piece while he can see its screws.
+- **Fright:** he won't push any piece that's on the cabinet.
+- **Checked:** every piece is in its place and the right way round. That's only a clue.
+
+A call is *settled* if only one mistake fits his complaint and all the looks, pushes and counts that
+he'd answer before the first move. When he won't push, the leftover's length and his counts are what
+you have to go on.
+
+A lost call doesn't end the shift. After the fifth, your stars earn a rank: Employee of the month for
+15, Senior adviser for 11 to 14, Kept on for 6 to 10, and Moved to the warehouse below that.
 
 ## What's proved
 Of the game's model of the cabinet:

@@ -1,22 +1,27 @@
 // One Screw Left Over: staff a furniture helpline, and find out which step the caller got wrong.
 import cli
 import io
-import ./screen
 import ./shift { Shift }
 
 // Staff a furniture helpline.
 data Options {
-  call: u32?,  // take this call, which is the same every time
+  shift: u32?,  // work this shift of five calls, which is the same every time
+  call: u32?,   // take this call, which is the same every time
+} where shift is none or call is none, "give --shift or --call, but not both"
+
+Options is cli.Cli { shift as "--shift NUMBER", call as "-c --call NUMBER" }
+
+// New shifts get numbers that are short enough to pass on to a friend.
+const random_shifts = 100_000
+
+fn start(options: Options) -> Shift {
+  if options.call is some(first_call) { return Shift(first_call) }
+  Shift.of_five(options.shift else u32(Random.below(random_shifts)))
 }
 
-Options is cli.Cli { call as "-c --call NUMBER" }
-
-// New calls get numbers that are short enough to pass on to a friend.
-const random_calls = 100_000
-
-fn play(first_call: u32) {
-  var shift = Shift(first_call), input = io.stdin()
-  Console.print("{screen.opening(shift.call)}\n")
+fn play(take shift: Shift) {
+  var input = io.stdin()
+  Console.print("{shift.opening()}\n")
   while not shift.has_ended {
     line = input.read_line() else break
     reply = shift.handle(line.utf8_lossy())
@@ -26,9 +31,7 @@ fn play(first_call: u32) {
 
 fn main() -> u8 {
   options = cli.read<Options>("one-screw") catch e { return cli.report(e) }
-  play(options.call else u32(Random.below(random_calls))) catch e {
-    return io.report(2, "one-screw: {e}")
-  }
+  play(start(options)) catch e { return io.report(2, "one-screw: {e}") }
 
   0
 }

@@ -30,3 +30,54 @@ test "the end of input ends the game without a tally" with scenarios {
     expect result.exit_code == 0 and result.stdout.ends_with("29, moves 0]\n\n")
   })
 }
+
+test "a shift's number has to be one that a call can have" with scenarios {
+  with_game(() => {
+    expect run_command(each("--shift x", "--shift -1", "--shift 4294967296")).exit_code == 2
+    expect run_command("--shift 4294967295").stdout
+      .starts_with("==== Call 4294967295 (1 of 5) ====")
+  })
+}
+
+test "asking for both a call and a shift starts neither" with scenarios {
+  with_game(() => {
+    result = run_command(each("--call 1 --shift 1", "--shift 1 --call 1"))
+    expect result.exit_code == 2 and result.stdout == "" and result.stderr.contains("not both")
+  })
+}
+
+test "with no option, it starts a shift that its number will play again" with scenarios {
+  with_game(() => {
+    input = "hang up\nnext\n".repeat(5)
+    result = run_command("", input: input)
+    number = result.stdout.words().get(2) else panic("it has a heading")
+    expect result.stdout.contains("==== Shift {number} is over ====")
+    expect run_command("--shift {number}", input: input) == result
+  })
+}
+
+test "the rank ends the game, and no more input is answered" with scenarios {
+  with_game(() => {
+    result = run_command("--shift 4255", input: "hang up\nnext\n".repeat(6) + "quit\n")
+    expect result.exit_code == 0 and result.stderr == ""
+    expect result.stdout.ends_with(
+      "\n\n==== Shift 4255 is over ====\n0 stars out of 15. Moved to the warehouse.\n\n"
+    )
+  })
+}
+
+test "the end of input earns no rank" with scenarios {
+  with_game(() => {
+    result = run_command("--shift 4255", input: "hang up\nnext\n".repeat(4) + "count\n")
+    expect result.exit_code == 0 and result.stdout.ends_with("19, moves 0]\n\n")
+  })
+}
+
+test "a call that's asked for by number has no trouble, and its game has no end" with scenarios {
+  with_game(() => {
+    printed = run_command("--call 4257", input: "push elbow\n" + "hang up\nnext\n".repeat(6)).stdout
+    expect printed.starts_with("==== Call 4257 ====\n") and not printed.contains("plaster")
+    expect printed.contains("loose right at its own screws")
+    expect printed.contains("0 stars from 6 calls.") and printed.contains("==== Call 4263 ====")
+  })
+}

@@ -1,9 +1,10 @@
-// The score for a call that's over, and what really happened.
+// The score for a call that's over, and what really happened, and the rank for a whole shift.
 import ./cabinet { Move }
 import ./call { Call }
 import ./manual { StepIndex }
 import ./parts { Part }
 import ./puzzle { Puzzle }
+import ./rota { Row }
 import ./screen
 
 table Goal   | words: Str {
@@ -38,6 +39,20 @@ pub fn page(call: Call) -> Text {
   }
 
   lines.join("\n")
+}
+
+pub fn end_of_shift(number: u32, earned: Size) -> Text {
+  """
+    ==== Shift {number} is over ====
+    {earned.with_noun("star", "stars")} out of {Row.all.size * Goal.all.size}. {rank(earned)}.
+    """
+}
+
+table rank(earned: Size) -> Str {
+  15      => "Employee of the month"
+  11..=14 => "Senior adviser"
+  6..=10  => "Kept on"
+  else    => "Moved to the warehouse"
 }
 
 fn story(puzzle: Puzzle) -> Text {

@@ -2,6 +2,7 @@
 import unicode/wrapping
 import ./call { Call, blame_stake, full_patience }
 import ./commands { Unclear }
+import ./rota { Row }
 
 const width = 78
 
@@ -37,9 +38,10 @@ pub const help = """
   Most commands can be cut to their first letter.
   """
 
-pub fn opening(call: Call) -> Text {
+pub fn opening(call: Call, row: Row? = none) -> Text {
+  progress = if row is some(current) { " ({Int(current) + 1} of {Row.all.size})" } else { "" }
   """
-    ==== Call {call.number} ====
+    ==== Call {call.number}{progress} ====
 
     {call.puzzle.as_built.manual.page()}
 

@@ -2,11 +2,13 @@
 import ./call { Call }
 import ./commands { Desk, Request }
 import ./report
+import ./rota { Row }
 import ./screen
 
 pub type Shift {
   pub readonly call: Call,
   pub readonly has_ended: Bool = false,
+  number: u32? = none,  // Only a shift of five calls has one. Any other goes on until `quit`.
   calls_finished: Size = 0,
   stars: Size = 0,
 }
@@ -16,6 +18,16 @@ const log_question = "For the call log: which step did he first get wrong? Type 
 const what_next = "Type \"next\" for another call, or \"quit\"."
 
 pub fn Shift.new(first_call: u32) -> Shift { Shift { call: Call(first_call) } }
+
+pub fn Shift.of_five(number: u32) -> Shift { Shift { call: Row.first.call_from(number), number } }
+
+// What the player reads as the call begins.
+pub fn Shift.opening(self) -> Text { screen.opening(@call, @row()) }
+
+// The row of the call that's on the line, or of the next one if that's over.
+fn Shift.row(self) -> Row? {
+  if @number is none { none } else { Row.all[@calls_finished] }
+}
 
 pub fn Shift.handle(edit self, line: Str) -> Text {
   // The player never accuses him without saying so.
@@ -52,8 +64,9 @@ fn Shift.at_desk(edit self, action: Desk) -> Text {
     }
     :next if @call.stage != :over => "This call isn't over. To give up on it, type \"hang up\"."
     :next => {
-      @call = Call(@call.number +% 1)
-      screen.opening(@call)
+      following = @call.number +% 1
+      @call = if @row() is some(row) { row.call_from(following) } else { Call(following) }
+      @opening()
     }
     :quit => {
       // A cabinet that's fixed counts, even if its log was never filled in.
@@ -87,6 +100,11 @@ fn Shift.say(edit self, request: Request) -> Text {
 fn Shift.finish_call(edit self) -> Text {
   @calls_finished += 1
   @stars += report.stars(@call)
+  if @number is some(number) and @calls_finished == Row.all.size {
+    @has_ended = true
+    return "{report.page(@call)}\n\n{report.end_of_shift(number, @stars)}"
+  }
+
   "{report.page(@call)}\n\n{@tally()} {what_next}"
 }
 
