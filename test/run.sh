@@ -31,6 +31,11 @@ grep -q '^His names are' out
 grep -q "^That isn't a command" out
 grep -q '^You take off the headset' out
 
-# A long shift.
+# A shift exits by itself after its fifth call, though more input would never stop coming.
+yes "$(printf 'hang up\nnext')" | "$PROGRAM" --shift 4294967295 > out
+grep -q '^==== Call 35 (5 of 5) ====' out
+grep -q '^0 stars out of 15. Moved to the warehouse.' out
+
+# A long run of calls.
 yes "$(printf 'hang up\nnext')" | head -n 2000 | "$PROGRAM" --call 0 > out
 grep -q '^0 stars from 1,000 calls' out
