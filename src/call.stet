@@ -1,4 +1,6 @@
 // One telephone call, from the complaint to the click.
+part proofs/call
+
 import random
 import ./cabinet { Cabinet, Move, Refusal }
 import ./callers { Caller, mood, remark }
@@ -47,6 +49,9 @@ pub type Call {
   // Every push and count in the notes is still true of the cabinet.
   claim @notepad.is_true_of(@cabinet)
 
+  // A caller who's in a hurry never has more than 20 patience.
+  claim if @troubles.has(:hurry) { @patience <= 20 }
+
 // The number decides everything about the call, apart from its troubles.
 pub fn Call.new(number: u32, troubles: [Trouble] = []) -> Call {
   var rng = random.new(number)
@@ -78,6 +83,14 @@ pub fn Call.greeting(self) -> Text {
 // Returns what the caller says to a request.
 pub fn Call.hear(edit self, request: Request) -> Text {
   require @stage == :talking
+
+  // A push that he refuses costs 1 patience, isn't a move, and changes no note.
+  claim if request is :push(part) and refusal_to_push(@troubles, old @cabinet, part) is not none {
+    @patience == max(old @patience - 1, 0)
+      and @moves_made == old @moves_made
+      and identical(@cabinet, old @cabinet)
+      and identical(@notepad, old @notepad)
+  }
 
   mood_before = mood(@patience)
   patience_before = @patience
@@ -139,6 +152,11 @@ fn Call.blame(edit self, at: StepIndex) -> Text {
 }
 
 fn Call.answer(edit self, request: Request) -> Text {
+  claim if request is :push(part)
+      and refusal_to_push(old @troubles, old @cabinet, part) is some(refusal) {
+    succeeds and identical(self, old self) and result == @speaker().refuse_push(refusal)
+  }
+
   match request {
     :look(part) => {
       @notepad.note_look(part, @cabinet)

@@ -2,6 +2,7 @@
 import ./cabinet { Cabinet }
 import ./manual { StepIndex }
 import ./parts { Part }
+import ./symptoms
 
 pub table Trouble | announcement: Str {
   hurry           | "I haven't got long."
@@ -14,6 +15,16 @@ pub type PushRefusal = frightened | covered_by(StepIndex)
 
 // Returns why he won't push this piece, unless he will. He'll always push one that's on the carpet.
 pub fn refusal_to_push(troubles: [Trouble], cabinet: Cabinet, part: Part) -> PushRefusal? {
+  claim (result is not none)
+    == (cabinet.find(part) is some(at)
+      and (troubles.has(:fright) or (troubles.has(:plaster) and cabinet.is_covered(at))))
+
+  // His reason is true.
+  claim (result is some(:frightened)) == (result is not none and troubles.has(:fright))
+  claim if result is some(:covered_by(cover)) {
+    cabinet.find(part) is some(at) and symptoms.inspect(cabinet, at) == :covered_by(cover)
+  }
+
   at = try cabinet.find(part)
   if troubles.has(:fright) { return :frightened }
   if troubles.has(:plaster) { :covered_by(try cabinet.cover(at)) } else { none }
