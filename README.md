@@ -30,7 +30,7 @@ Call 4242 might go like this:
 | `blame STEP` | tell him where he went wrong |
 | `notes`, `manual`, `help`, `hang up`, `next`, `quit` | see his names and what you've learned, and run your desk, for free |
 
-He starts with 30 patience, and each request costs 1. Blaming the right step wins back 3, and blaming
+He usually starts with 30 patience, and each request costs 1. Blaming the right step wins back 3, and blaming
 one that he got right costs 3. He made one mistake: he skipped a screw, put a piece on backwards, mixed
 up two pieces that look alike, or used a screw that's too short. The leftover is always the size that
 the wrong step takes. A wobble spreads from the slack joint to everything that's fixed to that piece,
@@ -84,6 +84,13 @@ Of a call:
 - A move on a piece drops its push, any "solid" or "sways" that rests on it, and the count of the whole
   cabinet. The piece has a count after a fit or a screw, and none after it's removed or unscrewed.
   Every other push and count stays.
+- He refuses a push exactly when the piece is on the cabinet, and he's had a fright, or he's in plaster
+  and its screws are covered. The cover that he names is the one that a count would find. The refusal
+  costs 1 patience, isn't a move, and changes no note.
+- A refused push tells you nothing about a covered joint. If two calls with cabinets still to fix
+  differ only in covered screws, both callers refuse it, in the same words, and are left with the same
+  patience and notes (src/proofs/call.stet).
+- A caller in a hurry never has more than 20 patience.
 - He hears an accusation only from a line whose first word is `blame` or `b`. Splitting the line into
   words is only tested.
 
@@ -96,9 +103,9 @@ Of his words (src/hidden_joints.stet):
 
 These proofs don't show that his words, or the wording of the notes, are true. Apart from a blame, they
 don't follow a typed line to the model, and they don't follow a reply to the screen. They leave out his
-remark on whether the job is finished, and how a look's note is updated after a move. A push or a blame
-is meant to tell you about a covered joint. Making a move and building the caller's cabinet are proved
-not to crash, but the game as a whole isn't.
+remark on whether the job is finished, and how a look's note is updated after a move. A push that he makes,
+or a blame, is meant to tell you about a covered joint. Making a move and building the caller's cabinet
+are proved not to crash, but the game as a whole isn't.
 
 ## What's checked as the game runs
 - Each manual lists a part only once, and can be built in order.
@@ -120,7 +127,15 @@ not to crash, but the game as a whole isn't.
 - The shortest repair works. On a sample of calls, a search of every move finds none shorter.
 - Calls can be won in time. A scripted player that reads only the screen, and can guess which shape a
   name suggests, wins calls 0 to 499 and a sample of the rest.
+- All three stars can be earned on every call of a shift, with no lucky guess. A second scripted player
+  reads only the screen, takes no hint from a name, and neither blames nor moves until it's sure. It
+  earns 15 stars in 100 shifts and a sample of the rest. `sh slow/every_shift.sh` has it do so in all
+  100,000 shifts that a new game can start with, in about ten minutes. Higher numbers are only sampled.
+- Which calls make up a shift, and that the search for the next one ends. In 300 calls, whether each is
+  settled is compared with a plain model.
+- When he says that he has checked the pieces, he's right.
+- The notes give a screw's length just as he told it.
 - A line in everyday words does what it says, or isn't understood and is free. The tests try each
   command with a list of such wordings, so others may still be misread.
 - Punctuation around a word is ignored, and a number by itself changes nothing during a repair.
-- Patience, stars, and whether the step that you blame is accepted.
+- The other rules of patience, the stars, the ranks, and whether the step that you blame is accepted.

@@ -1,0 +1,18 @@
+#!/bin/sh
+# Has the player in src/reasoner.tests work all 100,000 shifts that a new game can start with. Run
+# it from the project's top. The test is added to a copy, since `stet test` would run it from here.
+set -e
+
+work=$(mktemp -d)
+trap 'rm -rf "$work"' EXIT
+cp -R package.stet src "$work"
+cd "$work"
+cat >> src/reasoner.tests <<'END'
+
+test "every new shift" {
+  set_time_limit(1h)
+  thousand = each(0..100)
+  for number in 1000 * thousand..1000 * (thousand + 1) { check_earns_every_star(u32(number)) }
+}
+END
+stet test src/reasoner.tests --optimized --only "every new shift"
