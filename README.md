@@ -88,8 +88,8 @@ Of a call:
   and its screws are covered. The cover that he names is the one that a count would find. The refusal
   costs 1 patience, isn't a move, and changes no note.
 - A refused push tells you nothing about a covered joint. If two calls with cabinets still to fix
-  differ only in covered screws, both callers refuse it, in the same words, and are left with the same
-  patience and notes (src/proofs/call.stet).
+  differ only in covered screws, a push that's refused in one is refused in the other, in the same
+  words, and leaves the same patience and notes (src/proofs/call.stet).
 - A caller in a hurry never has more than 20 patience.
 - He hears an accusation only from a line whose first word is `blame` or `b`. Splitting the line into
   words is only tested.
