@@ -17,6 +17,10 @@
 11. On every call of a shift, all three stars can be earned by reasoning, with no lucky guess, before
     his patience ends.
 12. A refused push tells the player nothing about a covered joint.
+13. Turning a piece on the cabinet leaves the cabinet and the notes just as `remove`, `turn` and `fit`
+    would.
+14. Every call number and shift number deals the cabinets, mistakes, names and callers that it always
+    has, since players pass them on.
 
 ## Other rules that a player would notice
 - The leftover is never a harmless spare. Every caller made exactly one mistake.
@@ -24,6 +28,15 @@
 - A piece that's unscrewed and left where it is still holds and covers others.
 - A call's shortest repair takes 3 to 10 moves. The mistake is never in a piece that has nothing
   covering it and nothing fixed to it.
+- The shortest repair turns a backwards piece on the cabinet, in one move (rule 7). So a player who
+  uses `remove`, `turn` and `fit` for it misses that star.
+- In choosing what to deal, that turn counts as three moves (rule 14). That goes for the limit of 10,
+  and for the limit of 7 on a shift's second call.
+- He turns a piece on the cabinet whether or not it's backwards, and whatever his troubles. It goes
+  back in the place that it was in, even if that's its twin's. If he can't take it off, he refuses in
+  the words that `remove` would get.
+- After turning a piece on the cabinet, he says "Off, round and back on.", which side is showing and
+  what it has in it, in one paragraph. Any remark on the job or his mood follows, as after a `fit`.
 - He can look at and push any piece, even inside the cabinet. Only screws and their holes are hidden.
 - A box may lack one size of screw, and then he has no name for it.
 - A request that he refuses costs patience, but isn't a move. So does using the manual's name for a
@@ -57,9 +70,9 @@
 - A move on a piece drops its push from the notes. It also drops "solid" or "sways with something
   else" from every piece that's fixed to it, directly or through others. Every other push stays, and
   only a new push puts one back.
-- What he says a piece on the cabinet has in it, after `count PIECE`, `fit` or `screw`, is its last
-  note, as in `counted 1 dark, 1 empty hole`. That replaces any earlier count, stays when the joint is
-  covered again, and goes when the piece is removed or unscrewed. Counting a piece that's covered, or
+- What he says a piece on the cabinet has in it, after `count PIECE`, `fit`, `screw` or `turn`, is its
+  last note, as in `counted 1 dark, 1 empty hole`. That replaces any earlier count, stays when the joint
+  is covered again, and goes when the piece is removed or unscrewed. Counting a piece that's covered, or
   on the carpet, changes no note.
 - The latest `count` of the whole cabinet ends the notes, until any move. It gives every size in the
   box for the cabinet, and only those that are there for the saucer. It wraps if it's too long for the
