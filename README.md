@@ -25,7 +25,8 @@ Call 4242 might go like this:
 |-|-|
 | `look PIECE`, `push PIECE`, `count PIECE` | learn what a piece is, whether it wobbles, and what screws it has |
 | `look screw`, `count` | learn how long the leftover is, and how many screws he can see |
-| `remove PIECE`, `turn PIECE`, `fit PIECE`, `fit PIECE at STEP` | take a piece off, turn it around, and put it on |
+| `remove PIECE`, `turn PIECE`, `fit PIECE`, `fit PIECE at STEP` | take a piece off, turn it around on the carpet, and put it on |
+| `turn PIECE`, while it's on the cabinet | take it off, turn it around and fit it back, all in one move |
 | `unscrew PIECE`, `screw PIECE` | work on a piece's screws, and leave it where it is |
 | `blame STEP` | tell him where he went wrong |
 | `notes`, `manual`, `help`, `hang up`, `next`, `quit` | see his names and what you've learned, and run your desk, for free |

@@ -53,16 +53,17 @@ pub type Cabinet {
   }
 
 pub type Move =
-  | remove(StepIndex)     // Takes the piece off, along with its screws.
+  | remove(StepIndex)  // Takes the piece off, along with its screws.
   | fit(Part, StepIndex)  // Puts a loose piece on, and screws it down.
-  | turn(Part)            // Turns a loose piece around.
-  | unscrew(StepIndex)    // Takes a piece's screws out, and leaves it where it is.
-  | screw(StepIndex)      // Fills a piece's empty holes with the screws that the manual asks for.
+  | turn(Part)  // Turns a loose piece around.
+  | turn_in_place(StepIndex)  // Takes the piece off, turns it around, and fits it back.
+  | unscrew(StepIndex)  // Takes a piece's screws out, and leaves it where it is.
+  | screw(StepIndex)  // Fills a piece's empty holes with the screws that the manual asks for.
 
-// The place that a move works on. A piece is turned on the floor, so that has none.
+// The place that a move works on. Turning a loose piece has none.
 pub fn Move.place(self) -> StepIndex? {
   match self {
-    :remove(at) | :fit(_, at) | :unscrew(at) | :screw(at) => at
+    :remove(at) | :fit(_, at) | :turn_in_place(at) | :unscrew(at) | :screw(at) => at
     :turn(_) => none
   }
 }
@@ -204,16 +205,20 @@ pub fn Cabinet.apply(edit self, move: Move) {
   claim if succeeds { @follows(old self, move) }
   claim every at, place in @places { move.place() == at or place == (old @places)[at] }
   claim every part: Part {
-    (@backwards.has(part) != (old @backwards).has(part)) == (succeeds and move == :turn(part))
+    (@backwards.has(part) != (old @backwards).has(part))
+      == (succeeds and (old self).turns(move, part))
   }
 
   match move {
     :remove(at) => @remove(at)
-    :fit(part, at) => {
-      @put(part, at)
-      @tighten(at)
-    }
+    :fit(part, at) => @fit(part, at)
     :turn(part) => @turn(part)
+    :turn_in_place(at) => {
+      part = @places[at].part else fail Refusal.place_is_empty
+      @remove(at)
+      @turn(part)
+      @fit(part, at)
+    }
     :unscrew(at) => {
       @reach(at)
       if @places[at].screws.is_empty() { fail Refusal.no_screws_in }
@@ -228,14 +233,15 @@ pub fn Cabinet.apply(edit self, move: Move) {
 
 fn Cabinet.has_place_for(self, move: Move) -> Bool {
   match move {
-    :remove(at) | :fit(_, at) | :unscrew(at) | :screw(at) => at < @places.size
+    :remove(at) | :fit(_, at) | :turn_in_place(at) | :unscrew(at) | :screw(at) => at < @places.size
     :turn(_) => true
   }
 }
 
 spec fn Cabinet.allows(self, move: Move) -> Bool {
   match move {
-    :remove(at) => @is_in_reach(at) and not any other in 0..@places.size { @holds(other, at) }
+    :remove(at) | :turn_in_place(at) => @is_in_reach(at)
+      and not any other in 0..@places.size { @holds(other, at) }
     :fit(part, at) => @floor.has(part)
       and part.fits_place_of(@manual.steps[at].part)
       and @places[at].part is none
@@ -249,6 +255,10 @@ spec fn Cabinet.allows(self, move: Move) -> Bool {
   }
 }
 
+spec fn Cabinet.turns(self, move: Move, part: Part) -> Bool {
+  move == :turn(part) or (move is :turn_in_place(at) and @places[at].part == part)
+}
+
 // He can only give a reason that's about the screws if he can see them.
 spec fn Cabinet.is_true_of(self, move: Move, refusal: Refusal) -> Bool {
   at = move.place()
@@ -256,7 +266,7 @@ spec fn Cabinet.is_true_of(self, move: Move, refusal: Refusal) -> Bool {
   step = @manual.steps[at]
   place = @places[at]
   match refusal {
-    :held_by(other) => move is :remove(_) and @holds(other, at)
+    :held_by(other) => move is :remove(_) | :turn_in_place(_) and @holds(other, at)
     :covered_by(cover) => @is_covered(at) and step.behind.has(cover)
     :needs(under) => move is :fit(_, _) and step.fixed_to.has(under) and @places[under].part is none
     :place_is_empty => move is not :fit(_, _) and place.part is none
@@ -289,17 +299,18 @@ pub spec fn Cabinet.is_after(self, before: Cabinet, move: Move) -> Bool {
 spec fn Cabinet.follows(self, before: Cabinet, move: Move) -> Bool {
   match move {
     :remove(at) => @places[at].part is none
-    :fit(part, at) => @places[at].part == part and @is_topped_up(before, at)
+    :fit(part, at) => @places[at].part == part and @is_topped_up([], at)
     :turn(_) => true
+    :turn_in_place(at) => @places[at].part == before.places[at].part and @is_topped_up([], at)
     :unscrew(at) => @places[at].part == before.places[at].part and @places[at].screws.is_empty()
-    :screw(at) => @places[at].part == before.places[at].part and @is_topped_up(before, at)
+    :screw(at) =>
+      @places[at].part == before.places[at].part and @is_topped_up(before.places[at].screws, at)
   }
 }
 
 // He has added only proper screws, and has stopped only for lack of a hole or of a screw.
-spec fn Cabinet.is_topped_up(self, before: Cabinet, at: StepIndex) -> Bool {
+spec fn Cabinet.is_topped_up(self, had: [Screw], at: StepIndex) -> Bool {
   proper = @manual.steps[at].screw
-  had = before.places[at].screws
   has = @places[at].screws
   had.is_prefix_of(has)
     and (every i in had.size..has.size { has[i] == proper })
@@ -324,6 +335,11 @@ fn Cabinet.remove(edit self, at: StepIndex) {
   @empty_holes(at)
   @places[at].part = none
   @floor.push(part)
+}
+
+fn Cabinet.fit(edit self, part: Part, at: StepIndex) {
+  @put(part, at)
+  @tighten(at)
 }
 
 // Puts a loose piece in a place, with no screws yet.

@@ -188,6 +188,7 @@ fn Call.answer(edit self, request: Request) -> Text {
       said
     }
     :fit(part, at) => @make(:fit(part, at else (@came_from.get(part) else fail Refusal.not_loose)))
+    :turn(part) if @cabinet.find(part) is some(at) => @make(:turn_in_place(at))
     :turn(part) => @make(:turn(part))
     :unscrew(part) => @make(:unscrew(@place_of(part)))
     :screw(part) => @make(:screw(@place_of(part)))
@@ -202,7 +203,7 @@ fn Call.place_of(self, part: Part) -> StepIndex {
 fn Call.make(edit self, move: Move) -> Text {
   came_out = match move {
     :remove(at) | :unscrew(at) => copy @cabinet.places[at].screws
-    :fit(_, _) | :turn(_) | :screw(_) => []
+    :fit(_, _) | :turn(_) | :turn_in_place(_) | :screw(_) => []
   }
 
   @cabinet.apply(move)

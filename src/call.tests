@@ -19,6 +19,7 @@ fn request_for(move: Move, cabinet: Cabinet) -> Request {
     :remove(at) => :remove(part_at(cabinet, at))
     :fit(part, at) => :fit(part, at)
     :turn(part) => :turn(part)
+    :turn_in_place(at) => :turn(part_at(cabinet, at))
     :unscrew(at) => :unscrew(part_at(cabinet, at))
     :screw(at) => :screw(part_at(cabinet, at))
   }

@@ -320,13 +320,33 @@ test "he works on just the screws that he can reach, and says what happened" {
   }
 }
 
-test "he turns and fits just the pieces that are off, where they can go" {
+test "he turns a piece that's on just if he could take it off, and says how it is now" {
+  shift = each_room()
+  cabinet = shift.call.cabinet
+  for at, place in cabinet.places {
+    part = place.part else continue
+    (turn, remove) = ("turn {name(shift, part)}", "remove {name(shift, part)}")
+    if after(shift, remove).call.cabinet.places[at].part is not none {
+      check_refuses(shift, turn, ask(shift, remove))
+      expect ask_desk(shift, turn) == ask_desk(shift, remove)
+      continue
+    }
+
+    turned = check_obeys(shift, turn)
+    expect turned.call.cabinet.places[at].part == part
+    expect turned.call.cabinet.backwards.has(part) != cabinet.backwards.has(part)
+    check_finish(ask(shift, turn), turned.call.cabinet, part)
+    check_open_joint(turned, ask(shift, turn), at)
+  }
+}
+
+test "he turns a piece that's off, and fits just those that are off, where they can go" {
   shift = each_room()
   cabinet = shift.call.cabinet
   for part in shift.call.puzzle.names.parts() {
     piece = name(shift, part)
     if not cabinet.floor.has(part) {
-      for verb in ["turn", "fit"] { check_refuses(shift, "{verb} {piece}", "take it off first") }
+      check_refuses(shift, "fit {piece}", "take it off first")
       continue
     }
 

@@ -96,7 +96,9 @@ pub fn Notepad.note_move(edit self, move: Move, cabinet: Cabinet, before: ProofO
     move.place() == at or @counted.get(at) == (old @counted).get(at)
   }
 
-  claim if move.place() is some(at) { @counted.has(at) == (move is :fit(_, _) | :screw(_)) }
+  claim if move.place() is some(at) {
+    @counted.has(at) == (move is :fit(_, _) | :turn_in_place(_) | :screw(_))
+  }
 
   for part in @seen.keys() { @note_look(part, cabinet) }
   @total = none
@@ -118,7 +120,7 @@ pub fn Notepad.note_move(edit self, move: Move, cabinet: Cabinet, before: ProofO
     prove at != moved and count.is_true_of(before, at)
   }
 
-  if move is :fit(_, _) | :screw(_) { @note_joint(moved, cabinet) }
+  if move is :fit(_, _) | :turn_in_place(_) | :screw(_) { @note_joint(moved, cabinet) }
 }
 
 spec fn Notepad.keeps_push(self, at: StepIndex, move: Move, cabinet: Cabinet) -> Bool {

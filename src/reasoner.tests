@@ -86,7 +86,7 @@ fn question_to_name(known: Knowledge, wanted: [Size]) -> Question {
 
 fn command_for(known: Knowledge, move: Move, cabinet: Cabinet) -> Text {
   at = match move {
-    :remove(at) | :unscrew(at) | :screw(at) => at
+    :remove(at) | :turn_in_place(at) | :unscrew(at) | :screw(at) => at
     :turn(part) | :fit(part, _) => cabinet.find(part) else panic("he put every piece on")
   }
 
@@ -95,7 +95,7 @@ fn command_for(known: Knowledge, move: Move, cabinet: Cabinet) -> Text {
     :remove(_) => "remove {name}"
     :unscrew(_) => "unscrew {name}"
     :screw(_) => "screw {name}"
-    :turn(_) => "turn {name}"
+    :turn(_) | :turn_in_place(_) => "turn {name}"
     :fit(_, place) => "fit {name} at {place + 1}"
   }
 }

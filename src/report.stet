@@ -77,6 +77,7 @@ fn command_for(move: Move, puzzle: Puzzle) -> Text {
     :unscrew(at) => "unscrew {names.piece(part_at(at, puzzle))}"
     :screw(at) => "screw {names.piece(part_at(at, puzzle))}"
     :turn(part) => "turn {names.piece(part)}"
+    :turn_in_place(at) => "turn {names.piece(part_at(at, puzzle))}"
     :fit(part, at) if part == part_at(at, puzzle) => "fit {names.piece(part)}"
     :fit(part, at) => "fit {names.piece(part)} at {at + 1}"
   }

@@ -85,6 +85,7 @@ pub fn some_work(edit rng: Rng, cabinet: Cabinet, names: Names) -> Text {
     :remove(at) => "remove {names.piece(part_at(cabinet, at))}"
     :fit(part, at) => "fit {names.piece(part)} at {at + 1}"
     :turn(part) => "turn {names.piece(part)}"
+    :turn_in_place(at) => "turn {names.piece(part_at(cabinet, at))}"
     :unscrew(at) => "unscrew {names.piece(part_at(cabinet, at))}"
     :screw(at) => "screw {names.piece(part_at(cabinet, at))}"
   }

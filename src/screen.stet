@@ -24,7 +24,9 @@ pub const help = """
 
   Talk him through it (each costs 1 patience, and is a move if he can do it):
     remove PIECE    take it off, with its screws
-    turn PIECE      turn it around, once it's off
+    turn PIECE      turn it around. If it's on the cabinet, he takes it off,
+                    turns it and fits it back, all in one move. If it's on
+                    the carpet, it stays there
     fit PIECE       put it back, with the right screws. To put it in the place
                     of step 7 instead, say "fit PIECE at 7"
     unscrew PIECE   take its screws out, and leave it where it is

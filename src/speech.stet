@@ -34,7 +34,7 @@ pub fn Speaker.look(self, part: Part) -> Text {
     ""
   }
 
-  finish = finish_words(part.shape.is_metal, @cabinet.backwards.has(part))
+  finish = @finish(part)
   what = "{capitalized(@names.piece(part))}? It's {shape_words(part.shape)}{mark}."
   at = @cabinet.find(part)
     else return "{what} It's on the carpet, the way round that it'll go on. {finish}"
@@ -128,7 +128,8 @@ pub fn Speaker.done(self, move: Move, came_out: [Screw]) -> Text {
       "{effort}, and {@screws(came_out)} came out of it."
     }
     :unscrew(_) => "Done. That's {@screws(came_out)} back in the saucer."
-    :turn(part) => "Turned. {finish_words(part.shape.is_metal, @cabinet.backwards.has(part))}"
+    :turn(part) => "Turned. {@finish(part)}"
+    :turn_in_place(at) => "Off, round and back on. {@finish(@part_at(at))} {@joint(at)}"
     :fit(_, at) => "{@one_of(["On it goes.", "Left a bit... There.", "Ow. It's on."])} {@joint(at)}"
     :screw(at) => "Righty tighty... {@joint(at)}"
   }
@@ -172,8 +173,15 @@ fn Speaker.screws(self, screws: [Screw]) -> Text {
   if groups.is_empty() { "no screws" } else { listed(groups) }
 }
 
-fn Speaker.name_at(self, at: StepIndex) -> Text {
-  @names.piece(@cabinet.places[at].part else panic("he only mentions pieces that are on"))
+// Says which way round a piece is.
+fn Speaker.finish(self, part: Part) -> Text {
+  finish_words(part.shape.is_metal, @cabinet.backwards.has(part))
+}
+
+fn Speaker.name_at(self, at: StepIndex) -> Text { @names.piece(@part_at(at)) }
+
+fn Speaker.part_at(self, at: StepIndex) -> Part {
+  @cabinet.places[at].part else panic("he only mentions pieces that are on")
 }
 
 fn Speaker.one_of(self, choices: [Text]) -> Text { choices[@turn % choices.size] }

@@ -1,0 +1,120 @@
+// Turns pieces that are on the cabinet, by typing lines.
+import ./call { Call }
+import ./callers { remark }
+import ./samples { note_on }
+import ./screen
+import ./shift { Shift }
+import ./troubles { Trouble }
+
+// Returns each paragraph of his reply to the last of the lines, which have commas between them.
+fn say(edit shift: Shift, lines: Str) -> List<Text> {
+  var reply = ""
+  for line in lines.split(',') { reply = shift.handle(line) }
+  (said, _) = reply.words().list().join(" ").cut_text(" [patience")
+  said.split_text("{shift.call.caller.first_name}: ")[1..].map(words => Text(words.trim()))
+}
+
+fn patience_and_moves(shift: Shift) -> (Int, Int) { (shift.call.patience, shift.call.moves_made) }
+
+const gerald_turned: Text = "Off, round and back on. The rough side is showing. Rustic, I call it. "
+  + "It's got 1 pointy one in it. And 1 hole that lines up with nothing."
+
+test "he turns a piece in one move, and a second turn puts it back" {
+  var shift = Shift(4258)
+  expect say(edit shift, "turn Gerald") == [gerald_turned]
+  expect patience_and_moves(shift) == (29, 1)
+  expect say(edit shift, "push Gerald")[0].contains("loose right at its own screws")
+  expect say(edit shift, "flip Gerald") == [
+    "Off, round and back on. The smooth side is showing. It's got 2 pointy ones in it.",
+    "So that's every piece on, and I've still got 1 posh one in the saucer.",
+  ]
+  expect patience_and_moves(shift) == (27, 2)
+}
+
+test "the notes lose its push and the whole count, and gain its count" {
+  var shift = Shift(4258)
+  _ = say(edit shift, "push poking, look Gerald, push Gerald, count, turn Gerald")
+  expect note_on(shift, :cornice)
+    == "wooden bar; perched right at the very peak; rough side showing; "
+      + "counted 1 pointy, 1 hole that lines up with nothing"
+  expect note_on(shift, :kick_board) == "solid"
+  expect not shift.handle("notes").contains("In view")
+}
+
+test "he won't turn a piece that's held or covered" {
+  var shift = Shift(4258)
+  expect say(edit shift, "turn paving slab") == ["It won't come. Gerald is holding it in place."]
+  expect say(edit shift, "turn bent thing")
+    == ["I can't get the screwdriver in. The floppy bit is in the way."]
+  expect patience_and_moves(shift) == (28, 0)
+  expect shift.call.puzzle.names.parts().all(part => note_on(shift, part) == "?")
+}
+
+test "a piece that's turned on the carpet stays there" {
+  var shift = Shift(4258)
+  expect say(edit shift, "remove Gerald, turn Gerald")
+    == ["Turned. The rough side is showing. Rustic, I call it."]
+  expect shift.call.cabinet.floor == [:cornice] and patience_and_moves(shift) == (28, 2)
+}
+
+test "a piece that was unscrewed is screwed down again" {
+  var shift = Shift(4258)
+  expect say(edit shift, "unscrew poking, turn poking")[0]
+    .ends_with("It's got 3 greasy ones in it. And 1 hole that lines up with nothing.")
+  expect patience_and_moves(shift) == (28, 2)
+  expect say(edit shift, "count")[0]
+    .ends_with("In the saucer, I've got 1 greasy one and 1 posh one.")
+  expect patience_and_moves(shift) == (27, 2)
+}
+
+test "a hole stays empty if the saucer has no screw for it" {
+  var shift = Shift(4261)
+  expect say(edit shift, "turn boomerang")[0]
+    == "Off, round and back on. The writing on it is upside down. Foreign, I suppose. "
+      + "It's got 1 dark one in it. And 1 hole that lines up with nothing."
+  expect say(edit shift, "turn boomerang")[0]
+    == "Off, round and back on. The writing on it is the right way up. "
+      + "It's got 1 dark one in it. And 1 empty hole, for ventilation I assume."
+}
+
+test "a twin goes back in the place that it was in, though that's the other's" {
+  var shift = Shift(4246)
+  expect say(edit shift, "remove sail, turn tea tray")[0]
+    .ends_with("It's got 1 pointy one in it. And 1 hole that lines up with nothing.")
+  [seen] = say(edit shift, "look tea tray")[..] else panic("he has no remark to make")
+  expect seen.contains("at belt height") and seen.contains("The rough side is showing.")
+  expect patience_and_moves(shift) == (27, 2)
+}
+
+test "he turns a piece in a hurry, and after a fright" {
+  var shift = Shift.of_five(4255)
+  _ = say(edit shift, "hang up, next, turn cricket stump")
+  expect patience_and_moves(shift) == (19, 1)
+  expect say(edit shift, "hang up, next, hang up, next, turn Gerald") == [gerald_turned]
+}
+
+test "no trouble stops him" {
+  var call = Call(4258, [each(Trouble.all)])
+  expect call.hear(:turn(:cornice)) == gerald_turned
+}
+
+test "each word for it does the same" {
+  var shift = Shift(4258)
+  line = each("t Gerald", "flip Gerald", "turn Gerald round", "flip Gerald over, please")
+  expect shift.handle(line).starts_with(screen.spoken(shift.call, gerald_turned))
+}
+
+test "his mood comes after any remark on the job" {
+  var shift = Shift(4258)
+  _ = say(edit shift, "{"count, ".repeat(8)}turn Gerald")
+  expect say(edit shift, "turn Gerald")[1..] == [
+    "So that's every piece on, and I've still got 1 posh one in the saucer.",
+    remark(shift.call.caller, :restless),
+  ]
+}
+
+test "the help gives both uses" {
+  help = screen.help.words().list().join(" ")
+  expect help.contains("If it's on the cabinet, he takes it off, turns it and fits it back")
+  expect help.contains("If it's on the carpet, it stays there")
+}
