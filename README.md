@@ -41,7 +41,8 @@ The notes keep what he has told you from looks, pushes and counts. A push or a c
 he makes a move that could change it. A screw's length stays for the whole call.
 
 A call earns a star for fixing the cabinet, one for naming the step with no false accusation, and one
-for using no more moves than the shortest repair.
+for using no more moves than the shortest repair. That repair turns a backwards piece in one move,
+while it's on the cabinet.
 
 ## A shift
 The calls get harder, since each caller after the first has his own troubles.
@@ -49,7 +50,7 @@ The calls get harder, since each caller after the first has his own troubles.
 | Call | Troubles | Which call it is |
 |-|-|-|
 | 1 | none | the one with the shift's number |
-| 2 | hurry | the next whose shortest repair is 7 moves or fewer |
+| 2 | hurry | the next whose shortest repair is 7 moves or fewer, counting a `turn` as three |
 | 3 | plaster | the next that's settled |
 | 4 | fright | the next that's settled |
 | 5 | hurry, fright, checked | the next that's settled, in which he skipped a screw or used one too short |

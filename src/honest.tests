@@ -392,9 +392,15 @@ fn note_before_count(shift: Shift, part: Part) -> Text {
   if rest.is_empty() { "?" } else { rest.trim_suffix("; ") }
 }
 
+// A piece that's short of screws can be turned around, and end up with as many as it had.
+fn has_changed(before: Cabinet, now: Cabinet, at: Size) -> Bool {
+  before.places[at] != now.places[at]
+    or (now.places[at].part is some(part) and before.backwards.has(part) != now.backwards.has(part))
+}
+
 // Whether anything differs in this place, or in one that it rests on.
 fn has_changed_below(before: Cabinet, now: Cabinet, at: Size) -> Bool {
-  before.places[at] != now.places[at]
+  has_changed(before, now, at)
     or now.manual.steps[at].fixed_to.any(under => has_changed_below(before, now, under))
 }
 
@@ -420,7 +426,7 @@ test "the notes have just what he has said, and forget a push that a move could 
     var rng = random.new(place)
     moved = after(pushed, some_work(edit rng, cabinet, shift.call.puzzle.names))
     now = moved.call.cabinet
-    is_dropped = now.places[place] != cabinet.places[place]
+    is_dropped = has_changed(cabinet, now, place)
       or (not is_loose(cabinet, place) and has_changed_below(cabinet, now, place))
     blank = if now.floor.has(part) { "OFF" } else { "?" }
     expect note_before_count(moved, part) == if is_dropped { blank } else { true_push(now, place) }

@@ -72,7 +72,7 @@ pub fn is_fair(manual: Manual, mistake: Mistake) -> Bool {
 
   not is_in_plain_sight(manual, mistake.at)
     and shortest_dealt
-      <= repair.shortest(mistakes.build(manual, mistake)).size
+      <= repair.effort(repair.shortest(mistakes.build(manual, mistake)))
       <= repair.longest_dealt
 }
 

@@ -2,21 +2,29 @@
 import ./cabinet { Cabinet, Move }
 import ./manual { StepIndex }
 
-// A caller whose repair would take more moves than this never gets through.
+// A caller whose repair would take more effort than this never gets through.
 pub const longest_dealt = 10
 
-// The cabinet has to be as the caller left it, with every piece on.
+// Calls are dealt by this measure, in which turning a piece in place counts as the three moves that
+// it stands for. Any other measure would change what players' call and shift numbers deal.
+pub fn effort(moves: [Move]) -> Int {
+  moves.sum(move => if move is :turn_in_place(_) { 3 } else { 1 })
+}
+
+// The cabinet has to be as the caller left it, with every piece on and at most one mistake.
 pub fn shortest(cabinet: Cabinet) -> List<Move> {
   require cabinet.floor.is_empty()
 
   best_from(cabinet, 0, Set())
 }
 
-// Takes these pieces off, mends what's wrong, and puts everything back where it belongs.
+// Takes these pieces off, mends what's wrong, and puts everything back where it belongs. A
+// backwards piece is the only fault, so nothing needs it to stay off, and it's turned in place.
 fn plan(cabinet: Cabinet, off: Set<StepIndex>) -> List<Move> {
   steps = cabinet.manual.steps
   var moves = List<Move>()
   for at in reverse 0..steps.size {
+    if cabinet.backwards.has(steps[at].part) { continue }
     if off.has(at) {
       moves.push(:remove(at))
     } else if cabinet.places[at].screws.any(screw => screw != steps[at].screw) {
@@ -25,8 +33,9 @@ fn plan(cabinet: Cabinet, off: Set<StepIndex>) -> List<Move> {
   }
 
   for at, step in steps {
-    if cabinet.backwards.has(step.part) { moves.push(:turn(step.part)) }
-    if off.has(at) {
+    if cabinet.backwards.has(step.part) {
+      moves.push(:turn_in_place(at))
+    } else if off.has(at) {
       moves.push(:fit(step.part, at))
     } else if not cabinet.is_step_right(at) {
       moves.push(:screw(at))

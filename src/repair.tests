@@ -12,6 +12,12 @@ test "it goes in by the cheaper way" {
   expect shortest(cabinet) == [:remove(kick), :screw(left), :fit(:kick_board, kick)]
 }
 
+test "a backwards piece is turned in place, once it could come off" {
+  cabinet = build(small_manual(), Mistake { at: back, slip: :backwards })
+  expect shortest(cabinet) == [:remove(top), :turn_in_place(back), :fit(:top_panel, top)]
+  expect effort(shortest(cabinet)) == 5
+}
+
 test "a short screw is moved to where it belongs" {
   cabinet = build(small_manual(), Mistake { at: right, slip: :shorter_screw(:medium) })
   expect shortest(cabinet) == [

@@ -2,6 +2,7 @@
 import ./call { Call }
 import ./evidence { is_settled }
 import ./puzzle { Puzzle }
+import ./repair
 import ./troubles { Trouble }
 
 pub table Row | troubles: List<Trouble> {
@@ -27,7 +28,7 @@ pub fn Row.call_from(self, from: u32) -> Call {
 fn Row.is_suited_by(self, puzzle: Puzzle) -> Bool {
   match self {
     :first => true
-    :second => puzzle.best_repair.size <= longest_second_repair
+    :second => repair.effort(puzzle.best_repair) <= longest_second_repair
     :third | :fourth => is_settled(puzzle, @troubles)
     :fifth =>
       puzzle.mistake.slip is :skipped_screw | :shorter_screw(_) and is_settled(puzzle, @troubles)

@@ -1,6 +1,8 @@
 test "each row passes over the calls that don't suit it" {
   expect Row.first.call_from(4243).number == 4243
-  expect Call(4243).puzzle.best_repair.size == 9 and Row.second.call_from(4243).number == 4244
+  passed_over = copy Call(4243).puzzle.best_repair
+  expect passed_over.size == 7 and repair.effort(passed_over) == 9
+  expect Row.second.call_from(4243).number == 4244
   expect Row.third.call_from(4259).number == 4259 and Row.fourth.call_from(4259).number == 4261
 
   for number in 4247..=4250 {
@@ -10,10 +12,11 @@ test "each row passes over the calls that don't suit it" {
   expect not is_settled(Call(4251).puzzle, [:fright]) and Row.fifth.call_from(4247).number == 4252
 }
 
-test "the second row takes a repair of 7 moves, and not one of 8" {
+test "the second row takes a repair of 7 moves and not one of 8, counting a turn as three" {
   number = u32(each(0..100))
-  expect (Row.second.call_from(number).number == number)
-    == (Call(number).puzzle.best_repair.size < 8)
+  puzzle = Call(number).puzzle
+  moves = puzzle.best_repair.size + if puzzle.mistake.slip is :backwards { 2 } else { 0 }
+  expect (Row.second.call_from(number).number == number) == (moves < 8)
 }
 
 test "a row's call is the one that its number gives, with the row's troubles" (

@@ -68,7 +68,7 @@ pub fn puzzle_for(seed: Int) -> Puzzle {
 pub fn every_move(cabinet: Cabinet) -> List<Move> {
   var moves = List<Move>()
   for at in 0..cabinet.places.size {
-    moves += [Move.remove(at), :unscrew(at), :screw(at)]
+    moves += [Move.remove(at), :turn_in_place(at), :unscrew(at), :screw(at)]
     for part in cabinet.floor { moves.push(:fit(part, at)) }
   }
 

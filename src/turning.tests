@@ -113,6 +113,23 @@ test "his mood comes after any remark on the job" {
   ]
 }
 
+test "the shortest repair turns a piece in one move, so taking it off first misses that star" {
+  var lost = Shift(7), quick = Shift(7), slow = Shift(7)
+  expect lost.handle("hang up").contains("""
+    It can be done in 3 moves:
+      remove the whatsit
+      turn the little coffin
+      fit the whatsit
+    """)
+
+  _ = say(edit quick, "remove whatsit, turn coffin, fit whatsit")
+  expect quick.handle("11").contains("3 stars from 1 call.")
+
+  _ = say(edit slow, "remove whatsit, remove coffin, turn coffin, fit coffin, fit whatsit")
+  page = slow.handle("11")
+  expect page.contains("[ ] Found the shortest repair") and page.contains("2 stars from 1 call.")
+}
+
 test "the help gives both uses" {
   help = screen.help.words().list().join(" ")
   expect help.contains("If it's on the cabinet, he takes it off, turns it and fits it back")
