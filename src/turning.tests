@@ -1,7 +1,9 @@
 // Turns pieces that are on the cabinet, by typing lines.
+import random
 import ./call { Call }
 import ./callers { remark }
-import ./samples { note_on }
+import ./design { pick }
+import ./samples { note_on, some_work }
 import ./screen
 import ./shift { Shift }
 import ./troubles { Trouble }
@@ -111,6 +113,38 @@ test "his mood comes after any remark on the job" {
     "So that's every piece on, and I've still got 1 posh one in the saucer.",
     remark(shift.call.caller, :restless),
   ]
+}
+
+// A call after a few moves, with some looks, pushes and counts in the notes.
+fn under_way(number: u32) -> Shift {
+  var shift = Shift(number), rng = random.new(number)
+  names = copy shift.call.puzzle.names
+  verbs: List<Text> = ["look", "push", "count"]
+  for _ in 0..number % 8 {
+    if shift.call.stage != :talking { return Shift(number) }
+    _ = shift.handle(some_work(edit rng, shift.call.cabinet, names))
+    _ = shift.handle("{pick(edit rng, verbs)} {names.piece(pick(edit rng, names.parts()))}")
+  }
+
+  shift
+}
+
+test "a turn leaves the cabinet and the notes just as remove, turn and fit would" {
+  start = under_way(u32(each(0..300)))
+  for part in start.call.cabinet.places.filter_map(place => place.part) {
+    piece = start.call.puzzle.names.piece(part)
+    var quick = copy start
+    for line in ["look {piece}", "push {piece}", "count {piece}", "count"] {
+      _ = quick.handle(line)
+    }
+
+    var slow = copy quick
+    _ = quick.handle("turn {piece}")
+    _ = slow.handle("remove {piece}")
+    if slow.call.cabinet.floor.has(part) { _ = say(edit slow, "turn {piece}, fit {piece}") }
+    expect quick.call.cabinet == slow.call.cabinet and quick.call.notepad == slow.call.notepad
+    expect quick.handle("notes") == slow.handle("notes")
+  }
 }
 
 test "the shortest repair turns a piece in one move, so taking it off first misses that star" {
