@@ -31,6 +31,11 @@ pub type Cabinet {
   }
   claim every place in @places { place.part is not none or place.screws.is_empty() }
 
+  // A piece is only ever in a place that it fits, so it can always go back there.
+  claim every at, place in @places {
+    if place.part is some(part) { part.fits_place_of(@manual.steps[at].part) }
+  }
+
   // Each screw is in a hole.
   claim every at, place in @places { place.screws.size <= @holes_that_line_up(at) }
 
@@ -213,12 +218,7 @@ pub fn Cabinet.apply(edit self, move: Move) {
     :remove(at) => @remove(at)
     :fit(part, at) => @fit(part, at)
     :turn(part) => @turn(part)
-    :turn_in_place(at) => {
-      part = @places[at].part else fail Refusal.place_is_empty
-      @remove(at)
-      @turn(part)
-      @fit(part, at)
-    }
+    :turn_in_place(at) => @turn_in_place(at)
     :unscrew(at) => {
       @reach(at)
       if @places[at].screws.is_empty() { fail Refusal.no_screws_in }
@@ -356,6 +356,29 @@ pub fn Cabinet.put(edit self, part: Part, at: StepIndex) {
 pub fn Cabinet.turn(edit self, part: Part) {
   if not @floor.has(part) { fail Refusal.not_loose }
   if not @backwards.swap_remove(part) { @backwards.add(part) }
+}
+
+// Once the piece is off, nothing can stop it from going back on.
+fn Cabinet.turn_in_place(edit self, at: StepIndex) {
+  require at < @places.size
+  claim never panics
+  claim @manual == old @manual
+  claim succeeds == (old self).allows(:turn_in_place(at))
+  claim if fails refusal {
+    identical(self, old self) and @is_true_of(:turn_in_place(at), refusal)
+  }
+
+  claim if succeeds { @follows(old self, :turn_in_place(at)) }
+  claim every other, place in @places { other == at or place == (old @places)[other] }
+  claim every part: Part {
+    (@backwards.has(part) != (old @backwards).has(part))
+      == (succeeds and (old @places)[at].part == part)
+  }
+
+  part = @places[at].part else fail Refusal.place_is_empty
+  @remove(at)
+  @turn(part)
+  @fit(part, at)
 }
 
 // Drives in one loose screw, of any size.
