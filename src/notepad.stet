@@ -1,4 +1,6 @@
 // The player's notepad. It has only what the caller has already said.
+part proofs/notepad
+
 import ./cabinet { Cabinet, Move }
 import ./manual { StepIndex }
 import ./names { Names }
@@ -54,8 +56,12 @@ spec fn Total.is_true_of(self, cabinet: Cabinet) -> Bool {
 }
 
 pub fn Notepad.note_look(edit self, part: Part, cabinet: Cabinet) {
+  @seen[part] = sighting_of(part, cabinet)
+}
+
+fn sighting_of(part: Part, cabinet: Cabinet) -> Sighting {
   place_of = cabinet.find(part).map(at => cabinet.manual.steps[at].part)
-  @seen[part] = Sighting { place_of, is_backwards: cabinet.backwards.has(part) }
+  Sighting { place_of, is_backwards: cabinet.backwards.has(part) }
 }
 
 pub fn Notepad.note_length(edit self, size: Screw) { @measured.add(size) }
@@ -98,6 +104,11 @@ pub fn Notepad.note_move(edit self, move: Move, cabinet: Cabinet, before: ProofO
 
   claim if move.place() is some(at) {
     @counted.has(at) == (move is :fit(_, _) | :turn_in_place(_) | :screw(_))
+  }
+
+  // Each look is brought up to date, and none is added.
+  claim every part: Part {
+    @seen.get(part) == if (old @seen).has(part) { sighting_of(part, cabinet) } else { none }
   }
 
   for part in @seen.keys() { @note_look(part, cabinet) }
