@@ -74,6 +74,8 @@ Of the game's model of the cabinet:
 - No piece comes off while another is fixed to it, and nothing goes into or out of a covered joint.
 - A move works exactly when it should, does what was asked, and changes no other joint. A move that's
   refused changes nothing, and the reason is true: the piece that it names really holds or covers.
+- A piece on the cabinet can be turned exactly when it could be removed. That leaves the cabinet and the
+  notepad just as removing, turning and fitting it would (src/proofs/notepad.stet).
 - A piece's screws, empty holes and blind holes can be counted exactly when they aren't covered, and a
   count of the whole cabinet finds exactly the uncovered screws.
 - A piece wobbles exactly when it's short of a proper screw, or rests on a piece that is, directly or
@@ -84,8 +86,8 @@ Of the game's model of the cabinet:
 Of a call:
 - Every push and count that the notepad holds is still true of the cabinet.
 - A move on a piece drops its push, any "solid" or "sways" that rests on it, and the count of the whole
-  cabinet. The piece has a count after a fit or a screw, and none after it's removed or unscrewed.
-  Every other push and count stays.
+  cabinet. The piece has a count after a fit, a screw or a turn on the cabinet, and none after it's
+  removed or unscrewed. Every other push and count stays.
 - He refuses a push exactly when the piece is on the cabinet, and he's had a fright, or he's in plaster
   and its screws are covered. The cover that he names is the one that a count would find. The refusal
   costs 1 patience, isn't a move, and changes no note.
@@ -122,6 +124,9 @@ are proved not to crash, but the game as a whole isn't.
   since worked on.
 - The pushes and counts in the notes are just those that he told you. In 300 calls, they're compared
   after every line with notes that are kept from his replies.
+- Typing `turn` for a piece on the cabinet comes to the same as typing `remove`, `turn` and `fit`, or is
+  refused in the words that `remove` gets. Both are tried on every piece that's on, in 300 calls.
+- A number deals what it always has. The tests keep checksums of 600 calls and 100 shifts.
 - The printed manual reads back as the one that the cabinet was built from.
 - Two different mistakes that are both out of sight get the same replies and notes on the screen, until
   a joint is uncovered or a push or a blame tells them apart.
