@@ -68,48 +68,50 @@ A lost call doesn't end the shift. After the fifth, your stars earn a rank: Empl
 15, Senior adviser for 11 to 14, Kept on for 6 to 10, and Moved to the warehouse below that.
 
 ## What's proved
-Of the game's model of the cabinet:
+The cabinet:
 - Every piece and screw in the box is either installed or loose, exactly once, and no piece has more
   screws than holes that line up.
 - No piece comes off while another is fixed to it, and nothing goes into or out of a covered joint.
-- A move works exactly when it should, does what was asked, and changes no other joint. A move that's
-  refused changes nothing, and the reason is true: the piece that it names really holds or covers.
+- A move works whenever the pieces and screws allow it, does what was asked, and changes no other joint.
+  A move that's refused changes nothing, and the reason is true: the piece that's said to be holding or
+  covering really is.
 - A piece on the cabinet can be turned exactly when it could be removed. That leaves the cabinet and the
-  notepad just as removing, turning and fitting it would (src/proofs/notepad.stet).
-- A piece's screws, empty holes and blind holes can be counted exactly when they aren't covered, and a
-  count of the whole cabinet finds exactly the uncovered screws.
-- A piece wobbles exactly when it's short of a proper screw, or rests on a piece that is, directly or
+  notes just as removing, turning and fitting it would (src/proofs/notepad.stet).
+- A piece's screws and holes can be counted exactly when they aren't covered, and a count of the whole
+  cabinet finds exactly the uncovered screws.
+- A piece wobbles exactly when it's short of a proper screw, or is fixed to a piece that is, directly or
   through others. Nothing wobbles in a cabinet that matches its manual.
 - Every call that's dealt starts with all the pieces on and exactly one screw over, and the step to
   blame is the first that's wrong. He has at least one wobble to complain of, and each is real.
 
-Of a call:
-- Every push and count that the notepad holds is still true of the cabinet.
-- A move on a piece drops its push, any "solid" or "sways" that rests on it, and the count of the whole
-  cabinet. The piece has a count after a fit, a screw or a turn on the cabinet, and none after it's
-  removed or unscrewed. Every other push and count stays.
-- He refuses a push exactly when the piece is on the cabinet, and he's had a fright, or he's in plaster
-  and its screws are covered. The cover that he names is the one that a count would find. The refusal
-  costs 1 patience, isn't a move, and changes no note.
-- A refused push tells you nothing about a covered joint. If two calls with cabinets still to fix
-  differ only in covered screws, a push that's refused in one is refused in the other, in the same
-  words, and leaves the same patience and notes (src/proofs/call.stet).
+The notes:
+- Every push and count in the notes is still true of the cabinet.
+- A move on a piece drops its push, the count of the whole cabinet, and any "solid" or "sways" of a
+  piece that's fixed to it, directly or through others. The piece's own count is noted afresh after a
+  fit, a screw or a turn on the cabinet, and goes when it's removed or unscrewed. Every other push and
+  count stays. This rule is proved, but that the game does nothing else to the notes is only tested.
+
+The caller:
+- He refuses to push a piece on the cabinet if he's had a fright, or if he's in plaster and its screws
+  are covered. In plaster, he names the cover that a count would. The refusal costs 1 patience, isn't a
+  move, and changes no note. That he makes every other push is only tested.
 - A caller in a hurry never has more than 20 patience.
-- He hears an accusation only from a line whose first word is `blame` or `b`. Splitting the line into
-  words is only tested.
+- He hears an accusation only from a line whose first word is `blame` or `b`.
 
-Of his words (src/hidden_joints.stet):
-- If two cabinets differ only in covered screws, he describes each piece and counts its screws in the
-  same words, and the notes on each piece read the same. If their saucers match too, so do his count
-  of all the screws and his refusals. That holds whether they're whole or partly apart.
-- A look at a piece or a count of its screws is noted the same in both, as is the whole count if the
-  saucers match. A move that leaves them looking alike keeps and drops the same pushes and counts.
+Covered joints stay hidden (src/hidden_joints.stet and src/proofs/call.stet). Take two cabinets, whole
+or partly apart, that differ only in covered screws, and the same notes for both:
+- He describes each piece and counts its screws in the same words, and the notes on it read the same
+  afterwards. If the saucers match too, so do his count of all the screws and his refusals of moves.
+- A move after which they still differ only in covered screws keeps and drops the same pushes and counts.
+- While both are still to be fixed, a push that's refused in one is refused in the other, in the same
+  words, and leaves the same patience and notes.
 
-These proofs don't show that his words, or the wording of the notes, are true. Apart from a blame, they
-don't follow a typed line to the model, and they don't follow a reply to the screen. They leave out his
-remark on whether the job is finished, and how a look's note is updated after a move. A push that he makes,
-or a blame, is meant to tell you about a covered joint. Making a move and building the caller's cabinet
-are proved not to crash, but the game as a whole isn't.
+A push that he does make, or a blame, is meant to tell you about a covered joint. That nothing slips
+out in his remark on whether the job is finished, or in a look's note after a move, is only tested.
+
+All of these proofs are about the game's inner workings. It's only tested that a typed line is read as
+you meant it, and that the words on the screen are true to the cabinet. Building the cabinet and moving
+its parts are proved not to crash, but the rest of the game isn't.
 
 ## What's checked as the game runs
 - Each manual lists a part only once, and can be built in order.
@@ -143,6 +145,6 @@ are proved not to crash, but the game as a whole isn't.
 - When he says that he has checked the pieces, he's right.
 - The notes give a screw's length just as he told it.
 - A line in everyday words does what it says, or isn't understood and is free. The tests try each
-  command with a list of such wordings, so others may still be misread.
+  command with a list of such wordings, and some others are misread (see REVIEWS.md).
 - Punctuation around a word is ignored, and a number by itself changes nothing during a repair.
 - The other rules of patience, the stars, the ranks, and whether the step that you blame is accepted.
