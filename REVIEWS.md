@@ -33,3 +33,51 @@ a line "does what it says, or isn't understood and is free". Each line below is 
   `unscrew one screw from Gerald` takes out both. He says so, but it's a move.
 - **Should `quit` at the fifth call's log give the rank?** It scores that call, as in
   `2 stars from 5 calls.`, but gives no rank, where `hang up` gives both. NOTES.md says that it's meant.
+
+## 2027-01-09, a second review, at c115ad3
+
+### What I tried
+- Whole shifts, to the rank. I wrote a separate model that reads only the screen, and had it pick the
+  five calls of 1,003 shifts by README.md's table, out of about 11,700 calls. The game dealt the same.
+- I played those shifts with false, late and repeated blames, wasted moves, repairs on his last
+  patience, lost calls, each way out of the call log but `quit`, and a second `hang up`. Every star and
+  rank was right, and every total from 0 to 15 came up.
+- Two gaps that README.md names. The player who never guesses earned 15 stars in 200,000 shifts above
+  100,000, spread over the whole range. One game dealt 300,000 calls in a row, on past 4294967295, and
+  never lacked a fair mistake. Each repair had 3 to 10 moves, and no line was over 78 columns.
+- A real terminal, with Ctrl-D, Ctrl-C, an arrow key and pasted lines. Nothing went wrong.
+- Lines that name two pieces, the manual's words, and other punctuation. All three bugs are here. None
+  is serious. The last review's bug, with "one", is still open.
+
+### Bug 1: "the back" is ignored where it means the back panel
+NOTES.md gives "back" as a word that's ignored "unless they'd change the request". But every cabinet has
+a back panel. Each line below should not be understood, as `unscrew the back panel from the raft` isn't,
+or else get "Don't get technical with me", as `count the screws in the back panel` does.
+
+| Game | Input | What it asks for | What it did |
+|-|-|-|-|
+| `--call 4244` | `remove wand`, `unscrew the back from the raft` | Unscrew the back panel, which is fixed to the raft. | `Done. That's 2 greasy ones back in the saucer.` He unscrewed the raft, a sound joint, for a move. The reply names neither piece. |
+| `--call 4246` | `take the back off the elbow` | Remove the back panel ("the sail"), which is free to come. | `It won't come. The sail is holding it in place.` He tried the elbow. |
+| `--call 4246` | `remove sail`, `put the back on the elbow` | Fit the back panel, which is on the carpet. | `It's on the cabinet. I'd have to take it off first.` |
+| `--call 4246` | `look at the screws in the back` | The back panel's screws, which are greasy and 15 mm. | `The pointy ones? They're about as long as my whole thumb.` That's the leftover. |
+
+### Bug 2: a line that names both long planks is taken to be about the wrong one
+On `--call 4261`, the door is "the long plank", and its hinge is on "the other long plank".
+- **Input:** `take the long plank off the other long plank`.
+- **Right answer:** the door comes off, as it does for `remove the long plank`. Or the line isn't
+  understood and is free, as README.md says.
+- **What it did:** `It won't come. The paving slab is holding it in place.`, for 1 patience. That's true
+  of the other long plank, but nothing is holding the door. `--call 4315` does likewise.
+
+### Bug 3: only some punctuation is ignored
+README.md says "Punctuation around a word is ignored". This one costs no patience.
+- **Input:** on `--call 4258`, `push Gerald;`, `push (Gerald)`, `push “Gerald”` or `push: Gerald`.
+- **Right answer:** he pushes Gerald, as he does for `push Gerald.`
+- **What it did:** the last gets `That isn't a command.` The others get `His names are: Gerald, ...`, as
+  if Gerald weren't one of them.
+
+### For the owner to decide
+- **Should a word cost patience when it isn't the name of a part in this manual?** On `--call 4258`,
+  which has no door, `look door` gets `The "door"? Don't get technical with me.` and costs 1. So do
+  `push the right one` and `push back rail`, where he quotes "right side" and "front rail", which the
+  player never said. Any other name that he doesn't know is free.
