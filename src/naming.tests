@@ -1,0 +1,36 @@
+// Lines that were once misread, each played in a call where it matters.
+import ./shift { Shift }
+
+// Returns his reply to a line, as if it hadn't been wrapped.
+fn Shift.reply(edit self, line: Str) -> Text { @handle(line).words().list().join(" ") }
+
+// Checks that the line gets this hint, and changes nothing at all.
+fn check_hint(shift: Shift, line: Str, hint: Str) {
+  var after = copy shift
+  expect (line, after.reply(line)) == (line, hint)
+  expect after == shift
+}
+
+fn check_spent(shift: Shift, patience: Int, moves: Int) {
+  expect shift.call.patience == patience and shift.call.moves_made == moves
+}
+
+const which_piece = "Say which piece, by his name for it."
+
+test "\"that\" isn't the one that bit me" {
+  var shift = Shift(4247)
+  for line in ["remove floppy", "look paving slab"] { _ = shift.handle(line) }
+  for line in ["turn that round", "turn that bit round", "push that one", "push that bit me"] {
+    check_hint(shift, line, which_piece)
+  }
+
+  for line in ["push the one that bit me", "push bit me"] {
+    expect shift.reply(line).contains("Solid")
+  }
+
+  check_spent(shift, patience: 26, moves: 1)
+}
+
+test "\"the other one\" isn't the other long plank" {
+  check_hint(Shift(each(4258, 4261)), each("push the other one", "push other"), which_piece)
+}
