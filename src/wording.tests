@@ -1,7 +1,8 @@
 // Lines that a player might really type. The game may fail to understand one, which is free, but it
 // must never do something other than what the line says.
 import ./commands { Command, Request }
-import ./parts { Part }
+import ./names { names_for, vague_names }
+import ./parts { Part, Shape }
 import ./puzzle { Puzzle }
 import ./samples { puzzle_for }
 import ./shift { Shift }
@@ -229,5 +230,59 @@ test "a line accuses him just if it says blame" {
       has_accused = shift.call.has_accused_falsely or shift.call.is_step_named
       expect (verb, ending, has_accused) == (verb, ending, verb is "blame" | "b")
     }
+  }
+}
+
+// Between them, these callers have every name.
+const callers = 10
+
+test "the callers that are tried here have every name between them" {
+  heard = List
+    .filled_by(callers, seed => puzzle_for(seed))
+    .flat_map(puzzle => puzzle.names.parts().map(part => Text(puzzle.names.piece(part))))
+  for name in vague_names + Shape.all.flat_map(shape => names_for(shape)) {
+    expect (name, heard.has(name)) == (name, true)
+  }
+}
+
+// Every command that takes a piece, with the request that it makes.
+fn requests(name: Str, part: Part) -> List<(Text, Request)> {
+  [
+    ("look at {name}", :look(part)),
+    ("push {name}", :push(part)),
+    ("count {name}", :count(part)),
+    ("count the screws in {name}", :count(part)),
+    ("take {name} off", :remove(part)),
+    ("put {name} back on", :fit(part, none)),
+    ("fit {name} at step 2", :fit(part, 1)),
+    ("turn {name} round", :turn(part)),
+    ("unscrew {name}", :unscrew(part)),
+    ("screw down {name}", :screw(part)),
+  ]
+}
+
+// Checks that no command takes these words for a piece.
+fn check_names_no_piece(words: Str, puzzle: Puzzle) {
+  for (line, _) in requests(words, :base_frame) { check_not_mistaken(line, puzzle, none) }
+}
+
+test "each of his names in full picks out its own piece, with every command" {
+  puzzle = puzzle_for(each(0..callers))
+  for part in puzzle.names.parts() {
+    for (line, request) in requests(puzzle.names.piece(part), part) {
+      check_means(line, puzzle, request)
+    }
+  }
+}
+
+// He doesn't know what the player has in mind, so he can't follow these.
+test "words that only point at a piece don't name one" {
+  puzzle = puzzle_for(each(0..callers))
+  for pointer in ["this", "that", "these", "those", "it", "the same", "another", "the other"] {
+    for noun in ["", "one", "piece"] { check_names_no_piece("{pointer} {noun}", puzzle) }
+  }
+
+  for noun in words_in_names(puzzle) {
+    for pointer in ["this", "that"] { check_names_no_piece("{pointer} {noun}", puzzle) }
   }
 }
