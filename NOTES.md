@@ -21,6 +21,10 @@
     would.
 14. Every call number and shift number deals the cabinets, mistakes, names and callers that it always
     has, since players pass them on.
+15. He acts on a piece only if the line names that piece, and no other.
+16. A line that isn't understood changes nothing: not the cabinet, the notes, his patience or the
+    moves.
+17. Each of his names, typed in full, picks out its own piece, with every command that takes one.
 
 ## Other rules that a player would notice
 - The leftover is never a harmless spare. Every caller made exactly one mistake.
@@ -40,9 +44,11 @@
 - He can look at and push any piece, even inside the cabinet. Only screws and their holes are hidden.
 - A box may lack one size of screw, and then he has no name for it.
 - A request that he refuses costs patience, but isn't a move. So does using the manual's name for a
-  part. A line that the game can't understand is free.
+  part.
 - Small words such as "the" and "back" are ignored, unless they'd change the request. So "put PIECE
   down", "remove the screws from PIECE" and "unscrew the short screw" aren't understood.
+- A line isn't understood if the words that pick out its piece begin with "that", or are only "other".
+  So "that bit me" isn't a name, but "the one that bit" is.
 - `hang up` and `quit` can't be undone, so no other word but "please" may follow them.
 - A question mark is ignored wherever a full stop is. Only a line with one `?` and nothing else means
   `help`.

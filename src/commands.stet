@@ -105,17 +105,18 @@ pub fn parse(line: Str, puzzle: Puzzle) -> Command {
       fail Unclear.about_screws
     :fit if words.last() is some(last) and last.to_int() is not none => {
       at = step(last, puzzle)
-      about(words[..words.size - 1], puzzle, part => :fit(part, at))
+      phrase = name_phrase(rest)
+      about(phrase[..phrase.size - 1], puzzle, part => :fit(part, at))
     }
     :fit if rest.has("at") or rest.has("step") => fail Unclear.needs_step
-    :look => about(words, puzzle, part => :look(part))
-    :push => about(words, puzzle, part => :push(part))
-    :count => about(words, puzzle, part => :count(part))
-    :remove => about(words, puzzle, part => :remove(part))
-    :fit => about(words, puzzle, part => :fit(part, none))
-    :turn => about(words, puzzle, part => :turn(part))
-    :unscrew => about(words, puzzle, part => :unscrew(part))
-    :screw => about(words, puzzle, part => :screw(part))
+    :look => about(rest, puzzle, part => :look(part))
+    :push => about(rest, puzzle, part => :push(part))
+    :count => about(rest, puzzle, part => :count(part))
+    :remove => about(rest, puzzle, part => :remove(part))
+    :fit => about(rest, puzzle, part => :fit(part, none))
+    :turn => about(rest, puzzle, part => :turn(part))
+    :unscrew => about(rest, puzzle, part => :unscrew(part))
+    :screw => about(rest, puzzle, part => :screw(part))
   }
 }
 
@@ -123,21 +124,35 @@ pub spec fn says_blame(line: Str) -> Bool {
   with_compounds_joined(words_of(line)).first() is some(word) and word is "blame" | "b"
 }
 
-// Makes a request about the piece that the words name. Any words of its name will do, as long as no
-// other name has them too.
-fn about(words: [Text], puzzle: Puzzle, request: fn(Part) -> Request) -> Command {
+// Makes a request about the piece that the words name.
+fn about(said: [Text], puzzle: Puzzle, request: fn(Part) -> Request) -> Command {
+  words = without_filler(said)
   if words.is_empty() or screw_named(words, puzzle) is not none { fail Unclear.needs_piece }
-  names = puzzle.names
-  if piece_named_in_full(words, names) is some(part) { return :say(request(part)) }
-  matches = names.parts().filter(part => has_all(names.piece(part), words))
-  match matches[..] {
-    [part] => :say(request(part))
-    [] => {
-      part = Part.all.first_where(part => has_all(part.title, words)) else fail Unclear.unknown_name
-      :say(:jargon(part))
-    }
-    else => fail Unclear.ambiguous(matches)
+  phrase = name_phrase(said)
+  part = piece_with(words, puzzle.names) else {
+    titled = Part.all.first_where(part => has_all(part.title, words)) else fail Unclear.unknown_name
+    return :say(:jargon(titled))
   }
+
+  // These point at a piece that the player has in mind, though they're in two of his names too.
+  if phrase is ["that", ..] | ["other"] { fail Unclear.needs_piece }
+  :say(request(part))
+}
+
+// Returns the stretch of a line that should be a name, by dropping the small words at each end. It
+// keeps a "one" in front, since some of his names begin with that.
+fn name_phrase(said: [Text]) -> [Text] {
+  last = said.find_last_where(word => not filler.has(word)) else return said[..0]
+  first = said[..last].find_where(word => word == "one" or not filler.has(word)) else last
+  said[first..last + 1]
+}
+
+// Finds the piece whose name is these words, or else the only one whose name has them all.
+fn piece_with(words: [Text], names: Names) -> Part? {
+  if piece_named_in_full(words, names) is some(part) { return part }
+  matches = names.parts().filter(part => has_all(names.piece(part), words))
+  if matches.size > 1 { fail Unclear.ambiguous(matches) }
+  matches.first()
 }
 
 fn piece_named_in_full(words: [Text], names: Names) -> Part? {

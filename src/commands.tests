@@ -50,7 +50,7 @@ test "requests can be terse or polite" {
 test "a whole name beats a longer one that contains it" {
   (puzzle, found) = puzzle_naming(["the long plank", "the other long plank"])
   expect parse("push long plank", puzzle) == :say(:push(found[0]))
-  expect parse("push other", puzzle) == :say(:push(found[1]))
+  expect parse("push other plank", puzzle) == :say(:push(found[1]))
   expect parse("push long", puzzle) fails :ambiguous(_)
 }
 

@@ -263,7 +263,9 @@ fn requests(name: Str, part: Part) -> List<(Text, Request)> {
 
 // Checks that no command takes these words for a piece.
 fn check_names_no_piece(words: Str, puzzle: Puzzle) {
-  for (line, _) in requests(words, :base_frame) { check_not_mistaken(line, puzzle, none) }
+  for (line, _) in requests(words, :base_frame) {
+    expect (line, understood(line, puzzle)) == (line, none)
+  }
 }
 
 test "each of his names in full picks out its own piece, with every command" {
