@@ -34,3 +34,41 @@ test "\"that\" isn't the one that bit me" {
 test "\"the other one\" isn't the other long plank" {
   check_hint(Shift(each(4258, 4261)), each("push the other one", "push other"), which_piece)
 }
+
+const about_screws =
+  "For a piece's screws, say \"count PIECE\", \"unscrew PIECE\" or \"screw PIECE\"."
+
+test "the one on the sword isn't the sword" {
+  var shift = Shift(4242)
+  for line in ["push the one on the sword", "push the one on the one I dropped"] {
+    check_hint(shift, line, which_piece)
+  }
+
+  for line in ["look at the one I dropped", "look at the dropped one"] {
+    expect shift.reply(line).starts_with("Clive: The one I dropped? It's")
+  }
+
+  for line in ["look at the one the cat likes", "look cat"] {
+    expect shift.reply(line).starts_with("Clive: The one the cat likes? It's")
+  }
+
+  check_spent(shift, patience: 26, moves: 0)
+}
+
+test "one of Gerald's screws isn't Gerald, though \"a screw\" is all of them" {
+  var shift = Shift(4258)
+  for line in ["take one off Gerald", "unscrew one screw from Gerald"] {
+    check_hint(shift, line, about_screws)
+  }
+
+  for line in ["push the one on the paving slab", "push the other one"] {
+    check_hint(shift, line, which_piece)
+  }
+
+  for line in ["look at one of the posh ones", "look at the one left over"] {
+    expect shift.reply(line).contains("The posh ones? They're about as long as a paperclip.")
+  }
+
+  expect shift.reply("unscrew a screw from Gerald").contains("That's 2 pointy ones back")
+  check_spent(shift, patience: 27, moves: 1)
+}
