@@ -288,3 +288,30 @@ test "words that only point at a piece don't name one" {
     for pointer in ["this", "that"] { check_names_no_piece("{pointer} {noun}", puzzle) }
   }
 }
+
+// Every choice of a name's words, in their own order, such as "one dropped".
+fn shortenings(name: Str) -> List<Text> {
+  var choices: List<Text> = [""]
+  for word in name.words() {
+    choices += choices.map(start => Text("{start} {word}".trim()))
+  }
+
+  choices.filter(choice => choice != "")
+}
+
+// Every way to say just this piece, in whole or in part.
+fn ways_to_say(part: Part, puzzle: Puzzle) -> List<Text> {
+  shortenings(puzzle.names.piece(part))
+    .filter(words => understood("push {words}", puzzle) == some(:say(:push(part))))
+}
+
+const links: List<Text> = ["on", "off", "in", "from", "of", "over", "next to", "behind"]
+
+test "something that's only said to be on a piece isn't taken for that piece" {
+  puzzle = puzzle_for(each(0..callers))
+  thing = each("one", "the one", "one screw", "the round one", "the piece", "something")
+  names = puzzle.names.parts().flat_map(part => ways_to_say(part, puzzle))
+  for name in names + Part.all.map(part => "the {part.title}") {
+    for link in links { check_names_no_piece("{thing} {link} {name}", puzzle) }
+  }
+}
