@@ -1,5 +1,10 @@
 # Notes
 
+## Open questions
+- Should `push the one on the door` cost patience? A manual's name costs 1, but a request isn't
+  understood if "one" comes before the name. The game goes by the second rule, so that line is free,
+  and so is `push the one on the right`. `push the right one` costs 1.
+
 ## Rules that must always hold
 1. Nothing gets lost or doubled: every piece and screw in the box is either installed or loose,
    exactly once.
@@ -49,6 +54,9 @@
   down", "remove the screws from PIECE" and "unscrew the short screw" aren't understood.
 - A line isn't understood if the words that pick out its piece begin with "that", or are only "other".
   So "that bit me" isn't a name, but "the one that bit" is.
+- A request about a piece isn't understood if "one" comes before the name and isn't part of it, as in
+  "the one on the sword" or "take one off Gerald". After the name, "one" is a small word.
+- `unscrew` takes out all of a piece's screws, even when asked for "a screw".
 - `hang up` and `quit` can't be undone, so no other word but "please" may follow them.
 - A question mark is ignored wherever a full stop is. Only a line with one `?` and nothing else means
   `help`.

@@ -88,8 +88,7 @@ pub fn parse(line: Str, puzzle: Puzzle) -> Command {
   if rest.any(word => changes_meaning(verb, word)) { fail Unclear.unknown_verb }
 
   words = without_filler(rest)
-  mentions_screws = rest.any(word => screw_words.has(word))
-  size = if mentions_screws and words.is_empty() {
+  size = if mentions_screws(rest) and words.is_empty() {
     puzzle.leftover
   } else {
     screw_named(words, puzzle)
@@ -100,7 +99,7 @@ pub fn parse(line: Str, puzzle: Puzzle) -> Command {
     :blame => :say(:blame(step(words.join(" "), puzzle)))
     :look if size is some(screw) => :say(:look_at_screws(screw))
     :count if size is not none or words.is_empty() => :say(:count_screws)
-    :look | :push | :remove | :fit | :turn if mentions_screws => fail Unclear.about_screws
+    :look | :push | :remove | :fit | :turn if mentions_screws(rest) => fail Unclear.about_screws
     :count | :unscrew | :screw if could_describe_screws(rest, puzzle.names) =>
       fail Unclear.about_screws
     :fit if words.last() is some(last) and last.to_int() is not none => {
@@ -131,12 +130,25 @@ fn about(said: [Text], puzzle: Puzzle, request: fn(Part) -> Request) -> Command 
   phrase = name_phrase(said)
   part = piece_with(words, puzzle.names) else {
     titled = Part.all.first_where(part => has_all(part.title, words)) else fail Unclear.unknown_name
+    refuse_stray_one(said, titled.title)
     return :say(:jargon(titled))
   }
+
+  name = puzzle.names.piece(part)
+  refuse_stray_one(said, name)
 
   // These point at a piece that the player has in mind, though they're in two of his names too.
   if phrase is ["that", ..] | ["other"] { fail Unclear.needs_piece }
   :say(request(part))
+}
+
+// A "one" that comes before a name and isn't part of it is something else: another piece, as in
+// "the one on the sword", or a screw, as in "take one off Gerald".
+fn refuse_stray_one(said: [Text], name: Str) {
+  phrase = name_phrase(said)
+  if phrase is not ["one", ..] or is_cut_from(phrase, name) { return }
+  is_screw = said.first_where(word => word is "the" | "one") == "one" or mentions_screws(said)
+  fail if is_screw { Unclear.about_screws } else { Unclear.needs_piece }
 }
 
 // Returns the stretch of a line that should be a name, by dropping the small words at each end. It
@@ -158,6 +170,8 @@ fn piece_with(words: [Text], names: Names) -> Part? {
 fn piece_named_in_full(words: [Text], names: Names) -> Part? {
   names.parts().first_where(part => without_filler(words_of(names.piece(part))) == words)
 }
+
+fn mentions_screws(words: [Text]) -> Bool { words.any(word => screw_words.has(word)) }
 
 // "The short screw" isn't about "the short plank". So in a line about screws, part of a name only
 // counts where it plainly says which piece they're in, as in "the screws in the short one".
@@ -209,4 +223,14 @@ fn without_filler(words: [Text]) -> List<Text> { words.filter(word => not filler
 fn has_all(name: Str, words: [Text]) -> Bool {
   own = words_of(name)
   words.all(word => own.has(word))
+}
+
+// Whether the words are the name, with none or some of its words left out.
+fn is_cut_from(words: [Text], name: Str) -> Bool {
+  var matched = 0
+  for own in words_of(name) {
+    if words.get(matched) == own { matched += 1 }
+  }
+
+  matched == words.size
 }
