@@ -72,3 +72,30 @@ test "one of Gerald's screws isn't Gerald, though \"a screw\" is all of them" {
   expect shift.reply("unscrew a screw from Gerald").contains("That's 2 pointy ones back")
   check_spent(shift, patience: 27, moves: 1)
 }
+
+test "unscrewing the back from the raft doesn't unscrew the raft" {
+  var shift = Shift(4244)
+  _ = shift.handle("remove wand")
+  check_hint(shift, "unscrew the back from the raft", which_piece)
+  expect shift.reply("count raft").contains("It's got 2 greasy ones in it.")
+  expect shift.reply("put the wand back on").contains("It's on.")
+  check_spent(shift, patience: 27, moves: 2)
+}
+
+test "\"the back\" is no small word, but \"back\" still is" {
+  var shift = Shift(4246)
+  for line in [
+    "take the back off the elbow",
+    "look at the screws in the back",
+    "count the screws in the back",
+  ] {
+    check_hint(shift, line, which_piece)
+  }
+
+  check_hint(shift, "blame the back at step 3", "Give a step from 1 to 12.")
+  expect shift.reply("count the screws in the back panel").contains("Don't get technical")
+  _ = shift.handle("remove sail")
+  check_hint(shift, "put the back on the elbow", which_piece)
+  expect shift.reply("put back the sail").contains("It's on.")
+  check_spent(shift, patience: 27, moves: 2)
+}
