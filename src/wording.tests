@@ -315,3 +315,19 @@ test "something that's only said to be on a piece isn't taken for that piece" {
     for link in links { check_names_no_piece("{thing} {link} {name}", puzzle) }
   }
 }
+
+// A word of the manual's means a part, even if it's a small word elsewhere. He may object to it.
+test "a line about a part in the manual's words is never taken to be about something else" {
+  puzzle = puzzle_for(each(0..callers))
+  others = puzzle.names.parts().map(part => Text(puzzle.names.piece(part)))
+    + ["the screws", "the leftover"]
+  for words in Part.all.flat_map(part => shortenings(part.title)) {
+    for other in others {
+      for both in ["the {words} on {other}", "{other} in the {words}"] {
+        for (line, _) in requests(both, :base_frame) {
+          expect (line, understood(line, puzzle) is none | some(:say(:jargon(_)))) == (line, true)
+        }
+      }
+    }
+  }
+}
