@@ -56,6 +56,8 @@
   So "that bit me" isn't a name, but "the one that bit" is.
 - A request about a piece isn't understood if "one" comes before the name and isn't part of it, as in
   "the one on the sword" or "take one off Gerald". After the name, "one" is a small word.
+- A request that says "the back" isn't understood, unless the next word is "panel". Without "the"
+  before it, "back" is a small word.
 - `unscrew` takes out all of a piece's screws, even when asked for "a screw".
 - `hang up` and `quit` can't be undone, so no other word but "please" may follow them.
 - A question mark is ignored wherever a full stop is. Only a line with one `?` and nothing else means

@@ -96,7 +96,9 @@ pub fn parse(line: Str, puzzle: Puzzle) -> Command {
 
   match verb {
     :desk(action) => :desk(action)
+    :blame if says_the_back(rest) => fail Unclear.needs_step
     :blame => :say(:blame(step(words.join(" "), puzzle)))
+    _ if says_the_back(rest) => fail Unclear.needs_piece
     :look if size is some(screw) => :say(:look_at_screws(screw))
     :count if size is not none or words.is_empty() => :say(:count_screws)
     :look | :push | :remove | :fit | :turn if mentions_screws(rest) => fail Unclear.about_screws
@@ -169,6 +171,16 @@ fn piece_with(words: [Text], names: Names) -> Part? {
 
 fn piece_named_in_full(words: [Text], names: Names) -> Part? {
   names.parts().first_where(part => without_filler(words_of(names.piece(part))) == words)
+}
+
+// "Back" is a small word in "put it back", but "the back" is a part. If "panel" follows, that's the
+// manual's name for it, and is read like any other.
+fn says_the_back(words: [Text]) -> Bool {
+  for at in 0..words.size {
+    if words[at..] is ["the", "back", ..] and words.get(at + 2) != "panel" { return true }
+  }
+
+  false
 }
 
 fn mentions_screws(words: [Text]) -> Bool { words.any(word => screw_words.has(word)) }
