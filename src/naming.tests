@@ -99,3 +99,26 @@ test "\"the back\" is no small word, but \"back\" still is" {
   expect shift.reply("put back the sail").contains("It's on.")
   check_spent(shift, patience: 27, moves: 2)
 }
+
+test "a line that names both long planks is about neither" {
+  var shift = Shift(4261)
+  his_names = shift.reply("push giraffe")
+  expect his_names.starts_with("His names are:")
+  for line in [
+    "take the long plank off the other long plank",
+    "take the long plank off the other one",
+    "take the other one off the long plank",
+  ] {
+    check_hint(shift, line, his_names)
+  }
+
+  check_hint(shift, "push other", which_piece)
+  for line in ["look other plank", "look at the other long one"] {
+    expect shift.reply(line).starts_with("Barry: The other long plank? It's")
+  }
+
+  expect shift.reply("take the long plank off").contains("It's off, and 3 brassy ones came out")
+  expect shift.call.cabinet.floor.map(part => shift.call.puzzle.names.piece(part))
+    == ["the long plank"]
+  check_spent(shift, patience: 27, moves: 1)
+}
