@@ -331,3 +331,52 @@ test "a line about a part in the manual's words is never taken to be about somet
     }
   }
 }
+
+test "a line that names two pieces is about neither" {
+  puzzle = puzzle_for(each(0..callers))
+  link = each("off", "on", "from", "and")
+  names = puzzle.names.parts().flat_map(part => ways_to_say(part, puzzle))
+  for first in names {
+    for second in names {
+      line = "remove {first} {link} {second}"
+      expect (line, understood(line, puzzle)) == (line, none)
+    }
+  }
+}
+
+// The words of a name that tell it from others.
+fn telling_words(name: Str) -> List<Text> {
+  name.words().map(word => Text(word)).filter(word => word is not "the" | "one")
+}
+
+test "a name that's shuffled, repeated or broken up isn't his" {
+  puzzle = puzzle_for(each(0..callers))
+  for part in puzzle.names.parts() {
+    words = telling_words(puzzle.names.piece(part))
+    for at, word in words {
+      check_names_no_piece("the {word} {word}", puzzle)
+      for later in words[at + 1..] {
+        check_names_no_piece("the {later} {word}", puzzle)
+        for small in links + ["the", "one", "a", "back", "please"] {
+          check_names_no_piece("the {word} {small} {later}", puzzle)
+        }
+      }
+    }
+  }
+}
+
+test "any words may be left out of a name, so long as the rest fit no other" {
+  puzzle = puzzle_for(each(0..callers))
+  names = puzzle.names
+  for part in names.parts() {
+    for words in shortenings(names.piece(part)) {
+      telling = telling_words(words)
+      fitting =
+        names.parts().filter(other => { telling.all(word => names.piece(other).words().has(word)) })
+
+      only_points = telling == ["other"] or (telling.has("that") and not words.contains("one"))
+      if fitting != [part] or only_points { continue }
+      for (line, request) in requests(words, part) { check_means(line, puzzle, request) }
+    }
+  }
+}
