@@ -52,6 +52,10 @@
   part.
 - Small words such as "the" and "back" are ignored, unless they'd change the request. So "put PIECE
   down", "remove the screws from PIECE" and "unscrew the short screw" aren't understood.
+- Words pick out one of his names only if they come in that name's order, no more often than it has
+  them, and with no other word between them, even a small one. Some may be left out.
+- If two of his names have all the words that aren't small, the line isn't understood, unless those
+  words are the whole of one name. So "long plank" isn't the other long plank if he has both.
 - A line isn't understood if the words that pick out its piece begin with "that", or are only "other".
   So "that bit me" isn't a name, but "the one that bit" is.
 - A request about a piece isn't understood if "one" comes before the name and isn't part of it, as in

@@ -138,6 +138,7 @@ fn about(said: [Text], puzzle: Puzzle, request: fn(Part) -> Request) -> Command 
 
   name = puzzle.names.piece(part)
   refuse_stray_one(said, name)
+  if not is_cut_from(phrase, name) { fail Unclear.unknown_name }
 
   // These point at a piece that the player has in mind, though they're in two of his names too.
   if phrase is ["that", ..] | ["other"] { fail Unclear.needs_piece }

@@ -9,7 +9,8 @@ const width = 78
 pub const help = """
   You have the manual. He has the cabinet, and his own names for its pieces.
   Use his names. Part of one will often do, as in "push bent" for the bent
-  thing, but "that" and "the other one" won't.
+  thing, but "that" and "the other one" won't. Name one piece in a line, and
+  keep its words in order.
 
   He made one mistake. He skipped a screw, put a piece on backwards, mixed up
   two pieces that look alike, or used a screw that's too short. The leftover
