@@ -122,3 +122,17 @@ test "a line that names both long planks is about neither" {
     == ["the long plank"]
   check_spent(shift, patience: 27, moves: 1)
 }
+
+test "Gerald is still Gerald in brackets or curly quotes, and a number keeps its sign" {
+  var shift = Shift(4258)
+  for line in [
+    "push Gerald;", "push (Gerald)", "push “Gerald”", "push: Gerald", "push [‘Gerald’]…",
+  ] {
+    reply = shift.reply(line)
+    expect (line, reply.contains("on tight") and reply.contains("sway")) == (line, true)
+  }
+
+  check_hint(shift, "blame (-3)", "Give a step from 1 to 14.")
+  check_hint(shift, "(3)", "To tell him where he went wrong, say \"blame STEP\".")
+  check_spent(shift, patience: 25, moves: 0)
+}
