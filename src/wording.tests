@@ -201,9 +201,13 @@ fn with_mark(line: Str, mark: Str) -> List<Text> {
 
 fn reply(take shift: Shift, line: Str) -> Text { shift.handle(line) }
 
+const marks: List<Text> = [
+  ".", ",", "!", "?", ";", ":", "…", "(", ")", "[", "]", "\"", "'", "`", "‘", "’", "“", "”",
+]
+
 test "no punctuation around a word changes the answer to a line" {
   shift = Shift(77)
-  mark = each(".", ",", "!", "\"", "'", "?", "??", "?!", ".?\"")
+  mark = each(marks + ["??", "?!", ".?\""])
   endings: List<Text> = ["", "elbow", "the elbow at 3", "up", "3", "left over", "giraffe"]
   for verb in verbs.filter(verb => verb != "?") + ["3", "dance"] {
     for ending in endings {
@@ -212,6 +216,41 @@ test "no punctuation around a word changes the answer to a line" {
         expect (line, reply(shift, line)) == (line, plain)
       }
     }
+  }
+}
+
+// Takes `picks` as a run of marks.
+fn run_of(picks: [u8]) -> Text { picks.map(pick => marks[Int(pick) % marks.size]).join("") }
+
+test "any run of marks does what a full stop would, wherever it is" (picks: List<u8>, first: u8) {
+  shift = Shift(77)
+  run = run_of([first]) + run_of(picks)
+  for line in [
+    "_push_ _the_ _elbow_",
+    "push el_bow",
+    "push_elbow",
+    "push _ elbow",
+    "push _élbow_",
+    "_hang_ up_",
+    "blame _-3_",
+    "blame _+3_",
+    "blame -_3",
+    "blame 1_0",
+    "_3_",
+    "_-3_",
+    "_?",
+    "look left_ _over",
+  ] {
+    marked = line.replace("_", run)
+    expect (marked, reply(shift, marked)) == (marked, reply(shift, line.replace("_", ".")))
+  }
+}
+
+test "a character that isn't one of those marks stays part of its word" {
+  puzzle = Shift(77).call.puzzle
+  other = each("-", "+", "*", "_", "/", "\{", "<", "é", "–", "•", "«", "„")
+  for line in ["push {other}elbow", "push elbow{other}", "push “{other}elbow{other}”"] {
+    expect (line, understood(line, puzzle)) == (line, none)
   }
 }
 
