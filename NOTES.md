@@ -64,8 +64,8 @@
   before it, "back" is a small word.
 - `unscrew` takes out all of a piece's screws, even when asked for "a screw".
 - `hang up` and `quit` can't be undone, so no other word but "please" may follow them.
-- A question mark is ignored wherever a full stop is. Only a line with one `?` and nothing else means
-  `help`.
+- A mark is only ignored at the start or end of a word, or by itself. Only a line with one `?` and
+  nothing else means `help`.
 - Until the cabinet is fixed or the call is over, any whole number by itself is free, and only gets a
   hint to say "blame STEP". At the call log, it names the step.
 - The step to blame is the first that went wrong. Blaming a later one that it spoiled costs 1

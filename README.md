@@ -31,6 +31,15 @@ Call 4242 might go like this:
 | `blame STEP` | tell him where he went wrong |
 | `notes`, `manual`, `help`, `hang up`, `next`, `quit` | see his names and what you've learned, and run your desk, for free |
 
+Name a piece as he does. You may leave words out if the rest fit just one name, but keep them in order,
+with nothing between them: `push bent`, `look at the dropped one`. "That", "the other one", "the back"
+and "the one on the sword" name nothing. A line that isn't understood gets a hint, and is free. Other
+small words, such as "on", "off" and "please", are dropped, so a line is taken to be about the one piece
+that it names.
+
+These marks are ignored around a word: `. , ! ? ; : … ( ) [ ]`, backticks, and straight or curly quotes,
+single or double. A number keeps its sign.
+
 He usually starts with 30 patience, and each request costs 1. Blaming the right step wins back 3, and blaming
 one that he got right costs 3. He made one mistake: he skipped a screw, put a piece on backwards, mixed
 up two pieces that look alike, or used a screw that's too short. The leftover is always the size that
@@ -144,7 +153,9 @@ its parts are proved not to crash, but the rest of the game isn't.
   settled is compared with a plain model.
 - When he says that he has checked the pieces, he's right.
 - The notes give a screw's length just as he told it.
-- A line in everyday words does what it says, or isn't understood and is free. The tests try each
-  command with a list of such wordings, and some others are misread (see REVIEWS.md).
-- Punctuation around a word is ignored, and a number by itself changes nothing during a repair.
+- He acts on a piece only if the line names it, and no other, and each name in full picks out its own
+  piece. The tests try every name, whole, shortened, shuffled and paired with another, and each command
+  with a list of everyday wordings. He doesn't understand all English.
+- The marks listed above are ignored around a word, and a number by itself changes nothing during a
+  repair.
 - The other rules of patience, the stars, the ranks, and whether the step that you blame is accepted.

@@ -218,10 +218,7 @@ fn step(word: Str, puzzle: Puzzle) -> StepIndex {
 }
 
 fn words_of(text: Str) -> List<Text> {
-  text.lower_ascii()
-    .words()
-    .map(word => copy word.trim_chars(punctuation))
-    .filter(word => word != "")
+  text.lower_ascii().words().map(word => copy without_punctuation(word)).filter(word => word != "")
 }
 
 // Some pairs of words mean something that neither does alone.
@@ -229,7 +226,19 @@ fn with_compounds_joined(words: [Text]) -> List<Text> {
   words_of(words.join(" ").replace("hang up", "hangup").replace("left over", "leftover"))
 }
 
-const punctuation = ascii_set(".,!?\"'")
+fn is_punctuation(char: Char) -> Bool {
+  char is '.' | ',' | '!' | '?' | ';' | ':' | '…' | '(' | ')' | '[' | ']'
+    or char is '"' | '\'' | '`' | '‘' | '’' | '“' | '”'
+}
+
+// Drops the marks at each end of a word. `trim_chars` only knows ASCII.
+fn without_punctuation(word: Str) -> Str {
+  var kept = word, rest = word
+  while rest.next_char() is some(char) and is_punctuation(char) { kept = rest }
+  rest = kept
+  while rest.next_back() is some(char) and is_punctuation(char) { kept = rest }
+  kept
+}
 
 fn without_filler(words: [Text]) -> List<Text> { words.filter(word => not filler.has(word)) }
 
