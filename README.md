@@ -106,6 +106,8 @@ The caller:
   move, and changes no note. That he makes every other push is only tested.
 - A caller in a hurry never has more than 20 patience.
 - He hears an accusation only from a line whose first word is `blame` or `b`.
+- A line that isn't understood changes nothing: not the cabinet, the notes, his patience or the moves.
+  Which lines those are is only tested.
 
 Covered joints stay hidden (src/hidden_joints.stet and src/proofs/call.stet). Take two cabinets, whole
 or partly apart, that differ only in covered screws, and the same notes for both:

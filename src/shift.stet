@@ -33,6 +33,9 @@ pub fn Shift.handle(edit self, line: Str) -> Text {
   // The player never accuses him without saying so.
   claim before Call.hear(_, request) { request is not :blame(_) or commands.says_blame(line) }
 
+  // A line that isn't understood changes nothing.
+  claim if commands.parse failed or commands.numbered_step failed { identical(self, old self) }
+
   command = commands.parse(line, @call.puzzle) catch problem {
     return screen.unclear(@call, problem)
   }
