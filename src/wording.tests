@@ -282,6 +282,11 @@ test "the callers that are tried here have every name between them" {
   for name in vague_names + Shape.all.flat_map(shape => names_for(shape)) {
     expect (name, heard.has(name)) == (name, true)
   }
+
+  // One of these has all the words of the other, so some caller has to use both.
+  expect List.filled_by(callers, seed => puzzle_for(seed).names).any(names => {
+    names.parts().count(part => names.piece(part).ends_with("long plank")) == 2
+  })
 }
 
 // Every command that takes a piece, with the request that it makes.
