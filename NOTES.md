@@ -48,10 +48,12 @@
   what it has in it, in one paragraph. Any remark on the job or his mood follows, as after a `fit`.
 - He can look at and push any piece, even inside the cabinet. Only screws and their holes are hidden.
 - A box may lack one size of screw, and then he has no name for it.
-- A request that he refuses costs patience, but isn't a move. So does using the manual's name for a
-  part.
-- Small words such as "the" and "back" are ignored, unless they'd change the request. So "put PIECE
-  down", "remove the screws from PIECE" and "unscrew the short screw" aren't understood.
+- A request that he refuses costs patience, but isn't a move.
+- A manual's name for a part costs 1 patience, even if this cabinet lacks that part. Given some of it,
+  in any order, as in `push right`, he quotes a whole name.
+- Small words such as "the" and "back" are dropped, but not where they'd change the verb or make the
+  line about screws. So "put PIECE down", "remove the screws from PIECE" and "unscrew the short screw"
+  aren't understood.
 - Words pick out one of his names only if they come in that name's order, no more often than it has
   them, and with no other word between them, even a small one. Some may be left out.
 - If two of his names have all the words that aren't small, the line isn't understood, unless those

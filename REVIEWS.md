@@ -1,5 +1,8 @@
 # Reviews
 
+The bugs in both reviews of 2027-01-09 are fixed, and the owner has settled their questions. NOTES.md
+has the rules.
+
 ## 2027-01-09, at 99af961
 
 ### What I tried

@@ -1,4 +1,4 @@
-// Lines that were once misread, each played in a call where it matters.
+// How a line names its piece, played out in calls where it matters.
 import ./shift { Shift }
 
 // Returns his reply to a line, as if it hadn't been wrapped.
@@ -135,4 +135,15 @@ test "Gerald is still Gerald in brackets or curly quotes, and a number keeps its
   check_hint(shift, "blame (-3)", "Give a step from 1 to 14.")
   check_hint(shift, "(3)", "To tell him where he went wrong, say \"blame STEP\".")
   check_spent(shift, patience: 25, moves: 0)
+}
+
+test "a manual's name costs patience, even in part, or for a part that this cabinet lacks" {
+  var shift = Shift(4258)
+  expect not shift.call.puzzle.names.parts().has(:door)
+  expect shift.reply("look door").contains("The \"door\"? Don't get technical")
+  expect shift.reply("push right").contains("\"right side\"")
+  expect shift.reply("push the right one").contains("\"Right side\"")
+  expect shift.reply("push side, right").contains("\"right side\"")
+  check_hint(shift, "push the one on the right", which_piece)
+  check_spent(shift, patience: 26, moves: 0)
 }
