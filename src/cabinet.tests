@@ -1,4 +1,4 @@
-import ./samples { back, base, built_properly, kick, left, right, small_manual, top }
+import ./helpers/samples { back, base, built_properly, kick, left, right, small_manual, top }
 
 test "following the manual uses up the box" {
   cabinet = built_properly(small_manual())

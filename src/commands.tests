@@ -1,4 +1,4 @@
-import ./samples { puzzle_for }
+import ./helpers/samples { puzzle_for }
 
 // Finds a puzzle in which the caller has all of these names, and returns it with their parts.
 fn puzzle_naming(wanted: [Str]) -> (Puzzle, List<Part>) {

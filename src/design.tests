@@ -1,6 +1,6 @@
 import ./mistakes
 import ./puzzle
-import ./samples { manual_for }
+import ./helpers/samples { manual_for }
 
 test "every part but the base is fixed to something" (seed: Int) {
   for step in manual_for(seed).steps {

@@ -2,7 +2,7 @@ import ./call { Call }
 import ./manual { Manual }
 import ./mistakes { Mistake, Slip }
 import ./parts { Screw }
-import ./samples { is_hidden }
+import ./helpers/samples { is_hidden }
 
 fn settles(number: u32, troubles: [Trouble]) -> Bool { is_settled(Call(number).puzzle, troubles) }
 

@@ -1,5 +1,5 @@
 // Plays shifts of five calls, by typing lines.
-import ./samples { note_on }
+import ./helpers/samples { note_on }
 import ./shift { Shift }
 import ./troubles { Trouble }
 

@@ -4,7 +4,7 @@ import random
 import ./cabinet { Cabinet }
 import ./names { screw_names }
 import ./parts { Part, Screw, Shape }
-import ./samples { is_hidden, note_on, part_at, some_work }
+import ./helpers/samples { is_hidden, note_on, part_at, some_work }
 import ./screen
 import ./shift { Shift }
 

@@ -1,5 +1,5 @@
-import ./reader { read_manual }
-import ./samples { built_properly, manual_for, small_manual }
+import ./helpers/manual_reader { read_manual }
+import ./helpers/samples { built_properly, manual_for, small_manual }
 
 test "the page has a row for each step" {
   expect small_manual().page() == """

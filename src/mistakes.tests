@@ -1,4 +1,4 @@
-import ./samples { kick, left, manual_for, right, small_manual, top }
+import ./helpers/samples { kick, left, manual_for, right, small_manual, top }
 
 test "every mistake leaves every piece on, and exactly one screw over" (seed: Int) {
   manual = manual_for(seed)

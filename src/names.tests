@@ -1,5 +1,5 @@
 import random
-import ./samples { manual_for }
+import ./helpers/samples { manual_for }
 
 test "every piece and size of screw has a name of its own" (seed: Int) {
   var rng = random.new(seed)

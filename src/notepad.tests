@@ -1,6 +1,6 @@
 import random { Rng }
 import ./design { pick }
-import ./samples { note_on, part_at, some_work }
+import ./helpers/samples { note_on, part_at, some_work }
 import ./shift { Shift }
 
 fn after(take shift: Shift, lines: Str) -> Shift {

@@ -1,4 +1,4 @@
-import ./samples { puzzle_for }
+import ./helpers/samples { puzzle_for }
 
 test "the wobbles that he reports are real, and lead to every slack joint" (seed: Int) {
   puzzle = puzzle_for(seed)

@@ -1,5 +1,5 @@
 import ./mistakes { Mistake, build, possible }
-import ./samples {
+import ./helpers/samples {
   back, built_properly, every_move, kick, left, manual_for, puzzle_for, right, small_manual, top,
 }
 

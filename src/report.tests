@@ -1,5 +1,5 @@
 import ./cabinet { Cabinet }
-import ./samples
+import ./helpers/samples
 
 fn named(call: Call, part: Part) -> Text {
   "the {part.title} (\"{call.puzzle.names.piece(part)}\")"

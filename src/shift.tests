@@ -2,7 +2,7 @@ import random
 import ./design { pick }
 import ./mistakes
 import ./puzzle { Puzzle }
-import ./samples { is_hidden, manual_for, some_work }
+import ./helpers/samples { is_hidden, manual_for, some_work }
 import ./symptoms
 
 test "only what the caller hears costs patience" {

@@ -1,6 +1,6 @@
 import random
 import ./mistakes { Mistake, build, possible }
-import ./samples { back, built_properly, kick, left, puzzle_for, small_manual }
+import ./helpers/samples { back, built_properly, kick, left, puzzle_for, small_manual }
 
 fn small_names() -> Names {
   var rng = random.new(1)

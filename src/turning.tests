@@ -3,7 +3,7 @@ import random
 import ./call { Call }
 import ./callers { remark }
 import ./design { pick }
-import ./samples { note_on, some_work }
+import ./helpers/samples { note_on, some_work }
 import ./screen
 import ./shift { Shift }
 import ./troubles { Trouble }

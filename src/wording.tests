@@ -4,7 +4,7 @@ import ./commands { Command, Request }
 import ./names { names_for, vague_names }
 import ./parts { Part, Shape }
 import ./puzzle { Puzzle }
-import ./samples { puzzle_for }
+import ./helpers/samples { puzzle_for }
 import ./shift { Shift }
 
 const verbs: List<Text> = [

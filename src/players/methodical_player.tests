@@ -1,14 +1,14 @@
 // A player with no inside knowledge. It reads only what's printed, and types lines. It takes off
 // whatever the caller says is in the way, unless the manual shows a much shorter way in.
-import ./manual { Manual }
-import ./names
-import ./reader { read_manual }
-import ./screen
-import ./shift { Shift }
+import ../manual { Manual }
+import ../names
+import ../helpers/manual_reader { read_manual }
+import ../screen
+import ../shift { Shift }
 
 type Suspect { name: Text, at: Size, is_backwards: Bool, is_twin: Bool }
 
-type Detective {
+type MethodicalPlayer {
   shift: Shift,
   manual: Manual,
   nicknames: List<Text>,
@@ -19,23 +19,23 @@ type Detective {
   transcript: Text = "",
 }
 
-fn Detective.say(edit self, line: Str) -> Text {
+fn MethodicalPlayer.say(edit self, line: Str) -> Text {
   reply = @shift.handle(line)
   @transcript += "> {line}\n{reply}\n"
   if reply.contains("The line is dead") { panic("he hung up:\n{@transcript}") }
   reply.words().list().join(" ")
 }
 
-fn Detective.names_in(self, said: Str) -> List<Text> {
+fn MethodicalPlayer.names_in(self, said: Str) -> List<Text> {
   @nicknames.filter(name => said.lower_ascii().contains(name.lower_ascii()))
 }
 
-fn Detective.place_in(self, seen: Str) -> Size {
+fn MethodicalPlayer.place_in(self, seen: Str) -> Size {
   @manual.steps.find_where(step => seen.contains(step.part.position)) else panic("{seen}")
 }
 
 // Follows a wobble down to its slack joint, and returns false if this piece is solid.
-fn Detective.follow(edit self, name: Str) -> Bool {
+fn MethodicalPlayer.follow(edit self, name: Str) -> Bool {
   if @pushed.has(name) { return true }
   felt = @say("push {name}")
   if felt.contains("Solid") { return false }
@@ -59,7 +59,7 @@ fn Detective.follow(edit self, name: Str) -> Bool {
   panic("the wobble came from nowhere:\n{@transcript}")
 }
 
-fn Detective.insist(edit self, line: Str) {
+fn MethodicalPlayer.insist(edit self, line: Str) {
   loop {
     reply = @say(line)
     (before, _) = reply.cut_text("[patience")
@@ -69,14 +69,14 @@ fn Detective.insist(edit self, line: Str) {
   }
 }
 
-fn Detective.take_off(edit self, name: Str) {
+fn MethodicalPlayer.take_off(edit self, name: Str) {
   if @taken_off.has(name) { return }
   @insist("remove {name}")
   @taken_off.push(name)
 }
 
 // Tries the names that suit the shape first, and then those that suit no shape.
-fn Detective.find_name(edit self, at: Size) -> Text {
+fn MethodicalPlayer.find_name(edit self, at: Size) -> Text {
   if @seen_at.get(at) is some(name) { return name }
   fitting = names.names_for(@manual.steps[at].part.shape)
   guesses = @nicknames.filter(name => fitting.has(name))
@@ -91,7 +91,7 @@ fn Detective.find_name(edit self, at: Size) -> Text {
 }
 
 // The steps that come off if he's asked for this one, and names the first cover of each joint.
-fn Detective.comes_with(self, at: Size) -> Set<Size> {
+fn MethodicalPlayer.comes_with(self, at: Size) -> Set<Size> {
   var off = Set.of([at])
   for later, step in @manual.steps {
     if step.fixed_to.has(at) or @manual.steps[at].behind.first() == later {
@@ -103,7 +103,7 @@ fn Detective.comes_with(self, at: Size) -> Set<Size> {
 }
 
 // Opens the first suspect's joint by its other cover, if that saves taking off two pieces or more.
-fn Detective.take_shortcut(edit self, suspects: [Suspect]) {
+fn MethodicalPlayer.take_shortcut(edit self, suspects: [Suspect]) {
   [usual, other] = @manual.steps[suspects[0].at].behind[..] else return
   var anyway = Set<Size>()
   for suspect in suspects[1..] {
@@ -116,7 +116,7 @@ fn Detective.take_shortcut(edit self, suspects: [Suspect]) {
   }
 }
 
-fn Detective.solve(edit self, complaint: Str) {
+fn MethodicalPlayer.solve(edit self, complaint: Str) {
   for name in @names_in(complaint) { _ = @follow(name) }
   suspects = @suspects.sorted_by(suspect => suspect.at)
   first = suspects[0]
@@ -150,7 +150,7 @@ fn Detective.solve(edit self, complaint: Str) {
   }
 }
 
-fn play(number: u32) -> Detective {
+fn play(number: u32) -> MethodicalPlayer {
   var shift = Shift(number)
   opening = screen.opening(shift.call)
   manual = read_manual(opening)
@@ -158,16 +158,16 @@ fn play(number: u32) -> Detective {
 
   rows = shift.handle("notes").lines().filter(line => line.ends_with("?")).map(line => Text(line))
   nicknames = rows.map(row => Text(row.trim_suffix("?").trim()))
-  var detective = Detective { shift, manual, nicknames }
-  detective.solve(opening.words().list().join(" "))
-  detective
+  var player = MethodicalPlayer { shift, manual, nicknames }
+  player.solve(opening.words().list().join(" "))
+  player
 }
 
 fn check_wins(number: u32) {
-  detective = play(number)
-  call = detective.shift.call
+  player = play(number)
+  call = player.shift.call
   expect call.cabinet.is_right() and call.is_step_named and not call.has_accused_falsely
-  expect detective.transcript.contains("[*] Fixed") and detective.transcript.contains("[*] Named")
+  expect player.transcript.contains("[*] Fixed") and player.transcript.contains("[*] Named")
 }
 
 test "a methodical player fixes the cabinet and names the step in time" {

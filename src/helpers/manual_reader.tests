@@ -1,6 +1,6 @@
 // Reads the printed instructions as a player would, by the heading over each column.
-import ./manual { Manual, Step }
-import ./parts { Mark, Part, Screw }
+import ../manual { Manual, Step }
+import ../parts { Mark, Part, Screw }
 
 // The page may have other text around it.
 pub fn read_manual(page: Str) -> Manual {

@@ -1,11 +1,11 @@
 // A player who never guesses. It asks until only one mistake is left and it's sure of every name
 // in the repair, and only then makes a move. It sees nothing but the screen.
-import ./cabinet { Cabinet, Move }
-import ./knowledge { Knowledge, Question, Verb }
-import ./repair
-import ./shift { Shift }
+import ../cabinet { Cabinet, Move }
+import ../helpers/player_knowledge { Knowledge, Question, Verb }
+import ../repair
+import ../shift { Shift }
 
-type Reasoner {
+type NoGuessPlayer {
   shift: Shift,
   known: Knowledge,
   lines_said: Size = 0,
@@ -13,7 +13,7 @@ type Reasoner {
   transcript: Text,
 }
 
-fn Reasoner.say(edit self, line: Str) -> Text {
+fn NoGuessPlayer.say(edit self, line: Str) -> Text {
   if @shift.call.stage != :talking { panic("he hung up:\n{@transcript}") }
   reply = @shift.handle(line)
   @transcript += "\n> {line}\n{reply}"
@@ -21,7 +21,7 @@ fn Reasoner.say(edit self, line: Str) -> Text {
   reply
 }
 
-fn Reasoner.ask(edit self, question: Question) {
+fn NoGuessPlayer.ask(edit self, question: Question) {
   reply = @say(question.line())
   @known.learn(question, reply)
 }
@@ -101,13 +101,13 @@ fn command_for(known: Knowledge, move: Move, cabinet: Cabinet) -> Text {
 }
 
 // It waits until he has lost the 3 patience that the blame wins back.
-fn Reasoner.blame_when_it_pays(edit self) {
+fn NoGuessPlayer.blame_when_it_pays(edit self) {
   if @has_blamed or @lines_said < 3 { return }
   _ = @say("blame {@known.theories[0].mistake.at + 1}")
   @has_blamed = true
 }
 
-fn Reasoner.solve(edit self) {
+fn NoGuessPlayer.solve(edit self) {
   for name in @known.complained_of() { @ask(:about(:look, name)) }
   while not @known.is_sure_of_the_mistake() { @ask(question_about_the_mistake(@known)) }
 
@@ -131,14 +131,14 @@ fn check_earns_every_star(number: u32) {
   for row in 1..=5 {
     opening = if row == 1 { shift.opening() } else { shift.handle("next") }
     known = Knowledge(opening, shift.handle("notes"))
-    var reasoner = Reasoner { shift, known, transcript: opening }
-    reasoner.solve()
-    if reasoner.transcript.count("[*]") < 3 { panic("it lost a star:\n{reasoner.transcript}") }
+    var player = NoGuessPlayer { shift, known, transcript: opening }
+    player.solve()
+    if player.transcript.count("[*]") < 3 { panic("it lost a star:\n{player.transcript}") }
     if row == 5 {
-      expect reasoner.transcript.ends_with("15 stars out of 15. Employee of the month.")
+      expect player.transcript.ends_with("15 stars out of 15. Employee of the month.")
     }
 
-    shift = reasoner.shift
+    shift = player.shift
   }
 }
 

@@ -1,12 +1,12 @@
 // Cabinets for the tests to share. The small one can be reasoned about by hand.
 import random { Rng }
-import ./cabinet { Cabinet, Move }
-import ./design
-import ./manual { Manual, Step }
-import ./names { Names }
-import ./parts { Part }
-import ./puzzle { Puzzle }
-import ./shift { Shift }
+import ../cabinet { Cabinet, Move }
+import ../design
+import ../manual { Manual, Step }
+import ../names { Names }
+import ../parts { Part }
+import ../puzzle { Puzzle }
+import ../shift { Shift }
 
 pub const base = 0
 pub const left = 1

@@ -1,20 +1,21 @@
-// What a player can be sure of from the screen alone. It lists every mistake that he could have
-// made, and every place that each of his names could mean, and crosses out only what can't be true.
-// It takes no hint from a name, and doesn't know which mistakes the game likes to deal.
+// What the player who never guesses can be sure of from the screen alone. It lists every mistake
+// that he could have made, and every place that each of his names could mean, and crosses out only
+// what can't be true. It takes no hint from a name, and doesn't know which mistakes the game likes
+// to deal.
 import random
-import ./cabinet { Cabinet }
-import ./call { Call }
-import ./commands
-import ./evidence
-import ./manual { Manual }
-import ./mistakes { Mistake }
-import ./names { screw_names }
-import ./parts { Screw }
-import ./reader { read_manual }
+import ../cabinet { Cabinet }
+import ../call { Call }
+import ../commands
+import ../evidence
+import ../manual { Manual }
+import ../mistakes { Mistake }
+import ../names { screw_names }
+import ../parts { Screw }
+import ./manual_reader { read_manual }
 import ./samples { part_at }
-import ./screen
-import ./symptoms
-import ./troubles { Trouble }
+import ../screen
+import ../symptoms
+import ../troubles { Trouble }
 
 pub type Verb =
   | complaint  // He says this one without being asked.

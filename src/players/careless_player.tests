@@ -1,9 +1,9 @@
 // A player who says anything at all, to check the rules from outside the code that keeps them.
 import random
-import ./cabinet { Cabinet }
-import ./design
-import ./parts { Screw }
-import ./shift { Shift }
+import ../cabinet { Cabinet }
+import ../design
+import ../parts { Screw }
+import ../shift { Shift }
 
 const verbs: List<Text> = [
   "remove", "remove", "remove", "fit", "fit", "turn", "unscrew", "screw", "look", "push", "count",
