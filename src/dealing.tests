@@ -3,7 +3,7 @@
 import codec
 import sha256 { sha256 }
 import ./call { Call }
-import ./shift { Shift }
+import ./game { Game }
 
 fn what_is_dealt(call: Call) -> Text {
   puzzle = call.puzzle
@@ -20,11 +20,11 @@ fn checksum(calls: [Call]) -> Text {
 }
 
 fn calls_of_shift(number: u32) -> List<Call> {
-  var shift = Shift.of_five(number), calls = List<Call>()
+  var game = Game.shift(number), calls = List<Call>()
   for _ in 0..5 {
-    calls.push(shift.call)
-    _ = shift.handle("hang up")
-    if not shift.has_ended { _ = shift.handle("next") }
+    calls.push(game.call)
+    _ = game.handle("hang up")
+    if not game.has_ended { _ = game.handle("next") }
   }
 
   calls

@@ -1,26 +1,26 @@
 // Plays shifts of five calls, by typing lines.
 import ./helpers/samples { note_on }
-import ./shift { Shift }
+import ./game { Game }
 import ./troubles { Trouble }
 
 // Returns the reply to the last of the lines, which have commas between them.
-fn type_in(edit shift: Shift, lines: Str) -> Text {
+fn type_in(edit game: Game, lines: Str) -> Text {
   var reply = ""
-  for line in lines.split(',') { reply = shift.handle(line) }
+  for line in lines.split(',') { reply = game.handle(line) }
   reply
 }
 
 // Shift 4255 at the start of a call, with the earlier ones hung up.
-fn at_call(position: Int) -> Shift {
-  var shift = Shift.of_five(4255)
-  for _ in 1..position { _ = type_in(edit shift, "hang up, next") }
-  shift
+fn at_call(position: Int) -> Game {
+  var game = Game.shift(4255)
+  for _ in 1..position { _ = type_in(edit game, "hang up, next") }
+  game
 }
 
 fn headings(number: u32) -> List<Text> {
-  var shift = Shift.of_five(number)
-  var openings: List<Text> = [shift.opening()]
-  for _ in 0..4 { openings.push(type_in(edit shift, "hang up, next")) }
+  var game = Game.shift(number)
+  var openings: List<Text> = [game.opening()]
+  for _ in 0..4 { openings.push(type_in(edit game, "hang up, next")) }
   openings.map(opening => Text(opening.lines()[0]))
 }
 
@@ -36,61 +36,61 @@ test "a shift is the next five calls that suit their rows" {
 test "each call announces its row's troubles, in order" {
   expected: List<List<Trouble>> = [[], [:hurry], [:plaster], [:fright], [:hurry, :fright, :checked]]
   row = each(0..5)
-  shift = at_call(row + 1)
-  (said, _) = shift.opening().words().list().join(" ").cut_text(" Try \"look")
-  paragraphs = said.split_text(" {shift.call.caller.first_name}: ").map(words => Text(words))
+  game = at_call(row + 1)
+  (said, _) = game.opening().words().list().join(" ").cut_text(" Try \"look")
+  paragraphs = said.split_text(" {game.call.caller.first_name}: ").map(words => Text(words))
   expect paragraphs[2..] == expected[row].map(trouble => Text(trouble.announcement))
-  expect shift.call.patience == [30, 20, 30, 30, 20][row]
+  expect game.call.patience == [30, 20, 30, 30, 20][row]
 }
 
 test "the second caller is in a hurry" {
-  var shift = at_call(2)
-  expect shift.handle("push long plank").contains("loose right at its own screws")
-  expect shift.call.patience == 19
-  _ = shift.handle("blame 3")
-  expect shift.call.patience == 20
+  var game = at_call(2)
+  expect game.handle("push long plank").contains("loose right at its own screws")
+  expect game.call.patience == 19
+  _ = game.handle("blame 3")
+  expect game.call.patience == 20
 }
 
 test "the third caller can only push a piece whose screws he can see" {
-  var shift = at_call(3)
-  expect shift.handle("push elbow") == """
+  var game = at_call(3)
+  expect game.handle("push elbow") == """
     Derek: I can't get my arm in. The floppy bit is in the way.
     [patience #############################. 29, moves 0]
     """
-  expect note_on(shift, :corner_brace) == "?"
-  expect shift.handle("push floppy").contains("Solid")
-  expect type_in(edit shift, "remove floppy, push elbow").contains("loose right at its own screws")
-  expect type_in(edit shift, "screw elbow, fit floppy").contains(" 24, moves 3]")
-  expect shift.handle("4")
+  expect note_on(game, :corner_brace) == "?"
+  expect game.handle("push floppy").contains("Solid")
+  expect type_in(edit game, "remove floppy, push elbow").contains("loose right at its own screws")
+  expect type_in(edit game, "screw elbow, fit floppy").contains(" 24, moves 3]")
+  expect game.handle("4")
     .ends_with("3 stars from 3 calls. Type \"next\" for another call, or \"quit\".")
 }
 
 test "the fourth caller will only push a piece that's on the carpet" {
-  var shift = at_call(4)
-  expect shift.handle("push Gerald").contains(": I told you, I'm not pushing it.\n")
-  expect type_in(edit shift, "look screw, notes")
+  var game = at_call(4)
+  expect game.handle("push Gerald").contains(": I told you, I'm not pushing it.\n")
+  expect type_in(edit game, "look screw, notes")
     .ends_with("\nHe calls the screws greasy, pointy, posh (paperclip). The leftover was posh.")
-  expect type_in(edit shift, "remove Gerald, push Gerald").contains("along the carpet")
-  expect shift.handle("push paving slab").contains(": I told you, I'm not pushing it.\n")
-  expect shift.call.patience == 25 and shift.call.moves_made == 1
+  expect type_in(edit game, "remove Gerald, push Gerald").contains("along the carpet")
+  expect game.handle("push paving slab").contains(": I told you, I'm not pushing it.\n")
+  expect game.call.patience == 25 and game.call.moves_made == 1
 }
 
 const fifth_repair =
   "remove boomerang, remove trough, unscrew surfboard, screw surfboard, fit trough, fit boomerang"
 
 test "the fifth call's report is followed by a rank, and not a tally" {
-  var shift = at_call(5)
-  expect shift.handle("count boomerang").contains("1 dark one in it. And 1 empty hole")
-  expect shift.call.patience == 19
-  _ = shift.handle("blame 2")
-  expect shift.call.patience == 20
-  expect type_in(edit shift, fifth_repair).ends_with("""
+  var game = at_call(5)
+  expect game.handle("count boomerang").contains("1 dark one in it. And 1 empty hole")
+  expect game.call.patience == 19
+  _ = game.handle("blame 2")
+  expect game.call.patience == 20
+  expect type_in(edit game, fifth_repair).ends_with("""
     [*] Found the shortest repair
 
     ==== Shift 4255 is over ====
     3 stars out of 15. Moved to the warehouse.
     """)
-  expect shift.call.patience == 14 and shift.has_ended
+  expect game.call.patience == 14 and game.has_ended
 }
 
 test "quitting earns no rank, even at the fifth call's log" {
@@ -108,19 +108,19 @@ test "the rank comes however the fifth call ends" {
     ("{fifth_repair}, hang up", 2),
     (List.filled(20, "count").join(","), 0),
   )
-  var shift = at_call(5)
-  expect type_in(edit shift, lines).ends_with("\n{earned} stars out of 15. Moved to the warehouse.")
-  expect shift.has_ended
+  var game = at_call(5)
+  expect type_in(edit game, lines).ends_with("\n{earned} stars out of 15. Moved to the warehouse.")
+  expect game.has_ended
 }
 
 // Plays the call for this many stars, and returns the last reply.
-fn earn(edit shift: Shift, stars: Int) -> Text {
-  var lost = copy shift
+fn earn(edit game: Game, stars: Int) -> Text {
+  var lost = copy game
   repair = lost.handle("hang up").cut_text(" moves:\n").1 else panic("the report has a repair")
   moves = repair.lines().filter(line => line.starts_with("  ")).join(",")
-  blame = "blame {shift.call.puzzle.mistake.at + 1}"
+  blame = "blame {game.call.puzzle.mistake.at + 1}"
   lines: List<Text> = ["hang up", "{blame}, hang up", "{moves}, hang up", "{blame}, {moves}"]
-  type_in(edit shift, lines[stars])
+  type_in(edit game, lines[stars])
 }
 
 test "the stars of all five calls decide the rank" {
@@ -133,12 +133,12 @@ test "the stars of all five calls decide the rank" {
     (5, "5 stars out of 15. Moved to the warehouse."),
     (1, "1 star out of 15. Moved to the warehouse."),
   )
-  var shift = Shift.of_five(4255)
+  var game = Game.shift(4255)
   for done in 0..4 {
-    _ = earn(edit shift, (total + done) / 5)
-    expect not shift.has_ended
-    _ = shift.handle("next")
+    _ = earn(edit game, (total + done) / 5)
+    expect not game.has_ended
+    _ = game.handle("next")
   }
 
-  expect earn(edit shift, (total + 4) / 5).ends_with("==== Shift 4255 is over ====\n{verdict}")
+  expect earn(edit game, (total + 4) / 5).ends_with("==== Shift 4255 is over ====\n{verdict}")
 }

@@ -6,41 +6,41 @@ import ./names { screw_names }
 import ./parts { Part, Screw, Shape }
 import ./helpers/samples { is_hidden, note_on, part_at, some_work }
 import ./screen
-import ./shift { Shift }
+import ./game { Game }
 
 // A call after a few moves.
-fn each_room() -> Shift {
+fn each_room() -> Game {
   number = u32(each(0..300))
-  var shift = Shift(number), rng = random.new(number)
+  var game = Game.endless(number), rng = random.new(number)
   for _ in 0..number % 12 {
-    _ = shift.handle(some_work(edit rng, shift.call.cabinet, shift.call.puzzle.names))
-    if shift.call.stage != :talking { return Shift(number) }
+    _ = game.handle(some_work(edit rng, game.call.cabinet, game.call.puzzle.names))
+    if game.call.stage != :talking { return Game.endless(number) }
   }
 
-  shift
+  game
 }
 
 fn unwrapped(text: Str) -> Text { text.words().list().join(" ") }
 
 // Returns the first thing that he'd say to this line.
-fn ask(take shift: Shift, line: Str) -> Text {
-  reply = unwrapped(shift.handle(line))
+fn ask(take game: Game, line: Str) -> Text {
+  reply = unwrapped(game.handle(line))
   (said, _) = reply.cut_text(" [patience")
-  said.split_text("{shift.call.caller.first_name}: ")[1].trim()
+  said.split_text("{game.call.caller.first_name}: ")[1].trim()
 }
 
-fn name(shift: Shift, part: Part) -> Text { shift.call.puzzle.names.piece(part) }
+fn name(game: Game, part: Part) -> Text { game.call.puzzle.names.piece(part) }
 
-fn pieces_in(shift: Shift, said: Str) -> Set<Part> {
+fn pieces_in(game: Game, said: Str) -> Set<Part> {
   Set.of(Part.all.filter(part => {
-    shift.call.puzzle.names.parts().has(part)
-      and said.lower_ascii().contains(name(shift, part).lower_ascii())
+    game.call.puzzle.names.parts().has(part)
+      and said.lower_ascii().contains(name(game, part).lower_ascii())
   }))
 }
 
 // Reads the number before each of his names for a screw, in the order of `Screw.all`.
-fn screws_in(shift: Shift, said: Str) -> List<Int> {
-  names = shift.call.puzzle.names
+fn screws_in(game: Game, said: Str) -> List<Int> {
+  names = game.call.puzzle.names
   Screw.all.map(size => if names.sizes().has(size) {
     number_before(said, names.screw(size))
   } else {
@@ -93,20 +93,20 @@ fn check_finish(said: Str, cabinet: Cabinet, part: Part) {
 }
 
 // Expects that he names one piece, which is one of those that hide this joint.
-fn check_names_a_cover(shift: Shift, said: Str, at: Size) {
-  cabinet = shift.call.cabinet
-  [cover] = pieces_in(shift, said).keys()[..] else panic("he should name one piece: {said}")
+fn check_names_a_cover(game: Game, said: Str, at: Size) {
+  cabinet = game.call.cabinet
+  [cover] = pieces_in(game, said).keys()[..] else panic("he should name one piece: {said}")
   expect said.contains("is in the way") and is_hidden(cabinet, at)
   expect cabinet.manual.steps[at].behind.any(behind => cabinet.places[behind].part == cover)
 }
 
-fn check_open_joint(shift: Shift, said: Str, at: Size) {
-  cabinet = shift.call.cabinet
+fn check_open_joint(game: Game, said: Str, at: Size) {
+  cabinet = game.call.cabinet
   part = part_at(cabinet, at)
   screws = cabinet.places[at].screws
   blind = max(holes_of(cabinet, part) - cabinet.manual.steps[at].holes, 0)
     + Int(cabinet.backwards.has(part))
-  expect screws_in(shift, said) == sizes_of(screws)
+  expect screws_in(game, said) == sizes_of(screws)
   expect number_before(said, "hole that lines up with nothing")
       + number_before(said, "holes that line up with nothing")
     == blind
@@ -132,37 +132,37 @@ table description(shape: Shape) -> Str {
 }
 
 test "his complaint names the screw that's in the saucer, and pieces that wobble" {
-  shift = Shift(u32(each(0..300)))
-  (cabinet, names) = (shift.call.cabinet, shift.call.puzzle.names)
-  (_, some(rest)) = unwrapped(screen.opening(shift.call)).cut_text("Hello?") else panic("he speaks")
+  game = Game.endless(u32(each(0..300)))
+  (cabinet, names) = (game.call.cabinet, game.call.puzzle.names)
+  (_, some(rest)) = unwrapped(screen.opening(game.call)).cut_text("Hello?") else panic("he speaks")
   (said, _) = rest.cut_text("Try \"look")
   expect names.sizes().filter(size => said.contains(names.screw(size))) == cabinet.saucer
-  expect ask_desk(shift, "notes").ends_with("The leftover was {names.screw(cabinet.saucer[0])}.")
-  expect ask(shift, "look screw") == ask(shift, "look {names.screw(cabinet.saucer[0])}")
+  expect ask_desk(game, "notes").ends_with("The leftover was {names.screw(cabinet.saucer[0])}.")
+  expect ask(game, "look screw") == ask(game, "look {names.screw(cabinet.saucer[0])}")
 
-  expect pieces_in(shift, said) == Set.of(shift.call.puzzle.wobbles)
-  for part in pieces_in(shift, said) {
+  expect pieces_in(game, said) == Set.of(game.call.puzzle.wobbles)
+  for part in pieces_in(game, said) {
     expect place_of(cabinet, part) is some(at) and is_wobbly(cabinet, at)
   }
 }
 
-fn ask_desk(take shift: Shift, line: Str) -> Text { shift.handle(line) }
+fn ask_desk(take game: Game, line: Str) -> Text { game.handle(line) }
 
 test "he gives each screw its real length" (number: u32) {
-  shift = Shift(number)
-  for size in shift.call.puzzle.names.sizes() {
-    called = shift.call.puzzle.names.screw(size)
+  game = Game.endless(number)
+  for size in game.call.puzzle.names.sizes() {
+    called = game.call.puzzle.names.screw(size)
     length = length_of(size.millimeters) else panic("it's a new size")
-    expect ask(shift, "look {called}") == "The {called} ones? They're about as long as {length}."
+    expect ask(game, "look {called}") == "The {called} ones? They're about as long as {length}."
   }
 }
 
 test "he describes each piece as it is, where it is" {
-  shift = each_room()
-  cabinet = shift.call.cabinet
+  game = each_room()
+  cabinet = game.call.cabinet
   for own in cabinet.manual.steps {
     part = own.part
-    said = ask(shift, "look {name(shift, part)}")
+    said = ask(game, "look {name(game, part)}")
     at = place_of(cabinet, part)
     check_says(said, Shape.all.map(shape => (description(shape), shape == part.shape)))
     for mark in parts.Mark.all {
@@ -177,15 +177,15 @@ test "he describes each piece as it is, where it is" {
     check_finish(said, cabinet, part)
 
     fixed_to = if at is some(place) { copy cabinet.manual.steps[place].fixed_to } else { [] }
-    expect pieces_in(shift, said) == Set.of([part] + fixed_to.map(under => part_at(cabinet, under)))
+    expect pieces_in(game, said) == Set.of([part] + fixed_to.map(under => part_at(cabinet, under)))
   }
 }
 
 test "he feels each wobble that's there, and no other" {
-  shift = each_room()
-  cabinet = shift.call.cabinet
-  for part in shift.call.puzzle.names.parts() {
-    said = ask(shift, "push {name(shift, part)}")
+  game = each_room()
+  cabinet = game.call.cabinet
+  for part in game.call.puzzle.names.parts() {
+    said = ask(game, "push {name(game, part)}")
     at = place_of(cabinet, part) else {
       expect said.contains("along the carpet")
       continue
@@ -200,59 +200,59 @@ test "he feels each wobble that's there, and no other" {
 }
 
 test "he counts the screws, empty holes and blind holes of each piece that he can see" {
-  shift = each_room()
-  cabinet = shift.call.cabinet
-  for part in shift.call.puzzle.names.parts() {
-    said = ask(shift, "count {name(shift, part)}")
+  game = each_room()
+  cabinet = game.call.cabinet
+  for part in game.call.puzzle.names.parts() {
+    said = ask(game, "count {name(game, part)}")
     match place_of(cabinet, part) {
       none =>
         expect said.starts_with("It's got {holes_of(cabinet, part)} holes, and nothing in them.")
-      some(at) if is_hidden(cabinet, at) => check_names_a_cover(shift, said, at)
-      some(at) => check_open_joint(shift, said, at)
+      some(at) if is_hidden(cabinet, at) => check_names_a_cover(game, said, at)
+      some(at) => check_open_joint(game, said, at)
     }
   }
 }
 
 test "he counts the screws in view, and those in the saucer" {
-  shift = each_room()
-  cabinet = shift.call.cabinet
+  game = each_room()
+  cabinet = game.call.cabinet
   var in_view = List<Screw>()
   for at, place in cabinet.places {
     if not is_hidden(cabinet, at) { in_view.extend(place.screws) }
   }
 
-  said = ask(shift, "count")
+  said = ask(game, "count")
   (seen, some(saucer)) = said.cut_text("In the saucer") else panic("he has a saucer")
-  expect screws_in(shift, seen) == sizes_of(in_view)
-  expect screws_in(shift, saucer) == sizes_of(cabinet.saucer)
+  expect screws_in(game, seen) == sizes_of(in_view)
+  expect screws_in(game, saucer) == sizes_of(cabinet.saucer)
 }
 
 test "a piece that has been turned isn't said to be as it came off" {
-  var shift = Shift(7)
-  piece = name(shift, :kick_board)
-  for verb in ["remove", "turn"] { _ = shift.handle("{verb} {piece}") }
-  check_says(ask(shift, "look {piece}"), [("rough side", true), ("as it came off", false)])
+  var game = Game.endless(7)
+  piece = name(game, :kick_board)
+  for verb in ["remove", "turn"] { _ = game.handle("{verb} {piece}") }
+  check_says(ask(game, "look {piece}"), [("rough side", true), ("as it came off", false)])
 }
 
-fn after(take shift: Shift, line: Str) -> Shift {
-  _ = shift.handle(line)
-  shift
+fn after(take game: Game, line: Str) -> Game {
+  _ = game.handle(line)
+  game
 }
 
 // Expects that he refuses the line in these words, and that nothing moves.
-fn check_refuses(shift: Shift, line: Str, words: Str) {
-  check_says(ask(shift, line), [(words, true)])
-  next = after(shift, line).call
-  expect next.cabinet == shift.call.cabinet and next.moves_made == shift.call.moves_made
+fn check_refuses(game: Game, line: Str, words: Str) {
+  check_says(ask(game, line), [(words, true)])
+  next = after(game, line).call
+  expect next.cabinet == game.call.cabinet and next.moves_made == game.call.moves_made
 }
 
 // Expects that he makes the move, and is honest about whether that has finished the job.
-fn check_obeys(shift: Shift, line: Str) -> Shift {
-  next = after(shift, line)
+fn check_obeys(game: Game, line: Str) -> Game {
+  next = after(game, line)
   cabinet = next.call.cabinet
-  expect next.call.moves_made == shift.call.moves_made + 1
+  expect next.call.moves_made == game.call.moves_made + 1
 
-  said = unwrapped(ask_desk(shift, line))
+  said = unwrapped(ask_desk(game, line))
   is_fixed = cabinet.floor.is_empty() and cabinet.saucer.is_empty()
   check_says(said, [("wobbl", is_fixed)])
   if said.cut_text("every piece on") is (_, some(rest)) {
@@ -263,11 +263,11 @@ fn check_obeys(shift: Shift, line: Str) -> Shift {
 }
 
 test "he takes off just the pieces that are free, and names what's really in the way" {
-  shift = each_room()
-  cabinet = shift.call.cabinet
+  game = each_room()
+  cabinet = game.call.cabinet
   for at, place in cabinet.places {
-    line = "remove {name(shift, place.part else continue)}"
-    said = ask(shift, line)
+    line = "remove {name(game, place.part else continue)}"
+    said = ask(game, line)
     var holders = Set<Part>()
     for other, step in cabinet.manual.steps {
       if step.fixed_to.has(at) and cabinet.places[other].part is some(holder) {
@@ -276,103 +276,103 @@ test "he takes off just the pieces that are free, and names what's really in the
     }
 
     if not holders.is_empty() {
-      check_refuses(shift, line, "is holding it in place")
-      expect pieces_in(shift, said).size == 1 and holders.has_all(pieces_in(shift, said))
+      check_refuses(game, line, "is holding it in place")
+      expect pieces_in(game, said).size == 1 and holders.has_all(pieces_in(game, said))
     } else if is_hidden(cabinet, at) {
-      check_refuses(shift, line, "can't get the screwdriver in")
-      check_names_a_cover(shift, said, at)
+      check_refuses(game, line, "can't get the screwdriver in")
+      check_names_a_cover(game, said, at)
     } else {
-      expect check_obeys(shift, line).call.cabinet.places[at].part is none
-      expect screws_in(shift, said) == sizes_of(place.screws)
+      expect check_obeys(game, line).call.cabinet.places[at].part is none
+      expect screws_in(game, said) == sizes_of(place.screws)
     }
   }
 }
 
 test "he works on just the screws that he can reach, and says what happened" {
-  shift = each_room()
-  cabinet = shift.call.cabinet
+  game = each_room()
+  cabinet = game.call.cabinet
   for at, place in cabinet.places {
     part = place.part else continue
-    (unscrew, screw) = ("unscrew {name(shift, part)}", "screw {name(shift, part)}")
+    (unscrew, screw) = ("unscrew {name(game, part)}", "screw {name(game, part)}")
     if is_hidden(cabinet, at) {
       for line in [unscrew, screw] {
-        check_refuses(shift, line, "can't get the screwdriver in")
-        check_names_a_cover(shift, ask(shift, line), at)
+        check_refuses(game, line, "can't get the screwdriver in")
+        check_names_a_cover(game, ask(game, line), at)
       }
 
       continue
     }
 
     if place.screws.is_empty() {
-      check_refuses(shift, unscrew, "There aren't any screws in it")
+      check_refuses(game, unscrew, "There aren't any screws in it")
     } else {
-      expect check_obeys(shift, unscrew).call.cabinet.places[at].screws.is_empty()
-      expect screws_in(shift, ask(shift, unscrew)) == sizes_of(place.screws)
+      expect check_obeys(game, unscrew).call.cabinet.places[at].screws.is_empty()
+      expect screws_in(game, ask(game, unscrew)) == sizes_of(place.screws)
     }
 
-    if not ask(shift, "count {name(shift, part)}").contains("empty hole") {
-      check_refuses(shift, screw, "Every hole that lines up is full")
+    if not ask(game, "count {name(game, part)}").contains("empty hole") {
+      check_refuses(game, screw, "Every hole that lines up is full")
     } else if not cabinet.saucer.has(cabinet.manual.steps[at].screw) {
-      check_refuses(shift, screw, "nothing in the saucer is the right size")
+      check_refuses(game, screw, "nothing in the saucer is the right size")
     } else {
-      check_open_joint(check_obeys(shift, screw), ask(shift, screw), at)
+      check_open_joint(check_obeys(game, screw), ask(game, screw), at)
     }
   }
 }
 
 test "he turns a piece that's on just if he could take it off, and says how it is now" {
-  shift = each_room()
-  cabinet = shift.call.cabinet
+  game = each_room()
+  cabinet = game.call.cabinet
   for at, place in cabinet.places {
     part = place.part else continue
-    (turn, remove) = ("turn {name(shift, part)}", "remove {name(shift, part)}")
-    if after(shift, remove).call.cabinet.places[at].part is not none {
-      check_refuses(shift, turn, ask(shift, remove))
-      expect ask_desk(shift, turn) == ask_desk(shift, remove)
+    (turn, remove) = ("turn {name(game, part)}", "remove {name(game, part)}")
+    if after(game, remove).call.cabinet.places[at].part is not none {
+      check_refuses(game, turn, ask(game, remove))
+      expect ask_desk(game, turn) == ask_desk(game, remove)
       continue
     }
 
-    turned = check_obeys(shift, turn)
+    turned = check_obeys(game, turn)
     expect turned.call.cabinet.places[at].part == part
     expect turned.call.cabinet.backwards.has(part) != cabinet.backwards.has(part)
-    check_finish(ask(shift, turn), turned.call.cabinet, part)
-    check_open_joint(turned, ask(shift, turn), at)
+    check_finish(ask(game, turn), turned.call.cabinet, part)
+    check_open_joint(turned, ask(game, turn), at)
   }
 }
 
 test "he turns a piece that's off, and fits just those that are off, where they can go" {
-  shift = each_room()
-  cabinet = shift.call.cabinet
-  for part in shift.call.puzzle.names.parts() {
-    piece = name(shift, part)
+  game = each_room()
+  cabinet = game.call.cabinet
+  for part in game.call.puzzle.names.parts() {
+    piece = name(game, part)
     if not cabinet.floor.has(part) {
-      check_refuses(shift, "fit {piece}", "take it off first")
+      check_refuses(game, "fit {piece}", "take it off first")
       continue
     }
 
     for verb in ["remove", "unscrew", "screw"] {
-      check_refuses(shift, "{verb} {piece}", "here on the carpet")
+      check_refuses(game, "{verb} {piece}", "here on the carpet")
     }
 
-    turned = check_obeys(shift, "turn {piece}")
-    check_finish(ask(shift, "turn {piece}"), turned.call.cabinet, part)
+    turned = check_obeys(game, "turn {piece}")
+    check_finish(ask(game, "turn {piece}"), turned.call.cabinet, part)
 
     for at, step in cabinet.manual.steps {
       line = "fit {piece} at {at + 1}"
       if step.part != part and step.part.twin() != part {
-        check_refuses(shift, line, "It doesn't go there")
+        check_refuses(game, line, "It doesn't go there")
       } else if cabinet.places[at].part is some(other) {
-        check_refuses(shift, line, "There's no room")
-        expect pieces_in(shift, ask(shift, line)) == Set.of([other])
+        check_refuses(game, line, "There's no room")
+        expect pieces_in(game, ask(game, line)) == Set.of([other])
       } else if step.fixed_to.any(under => cabinet.places[under].part is none) {
-        check_refuses(shift, line, "Something else has to go on first")
+        check_refuses(game, line, "Something else has to go on first")
       } else if is_hidden(cabinet, at) {
-        check_refuses(shift, line, "can't get the screwdriver in")
-        check_names_a_cover(shift, ask(shift, line), at)
+        check_refuses(game, line, "can't get the screwdriver in")
+        check_names_a_cover(game, ask(game, line), at)
       } else {
-        fitted = check_obeys(shift, line)
+        fitted = check_obeys(game, line)
         expect fitted.call.cabinet.places[at].part == part
-        check_open_joint(fitted, ask(shift, line), at)
+        check_open_joint(fitted, ask(game, line), at)
       }
     }
   }
@@ -385,10 +385,10 @@ fn true_push(cabinet: Cabinet, at: Size) -> Text {
 
 // Expects that any count on a piece is true, and returns the rest of its note. A fit or a screw
 // leaves a count, and notepad.tests checks which pieces have one.
-fn note_before_count(shift: Shift, part: Part) -> Text {
-  note = note_on(shift, part)
+fn note_before_count(game: Game, part: Part) -> Text {
+  note = note_on(game, part)
   (rest, some(count)) = note.cut_text("counted") else return note
-  check_open_joint(shift, count, place_of(shift.call.cabinet, part) else panic("it's on"))
+  check_open_joint(game, count, place_of(game.call.cabinet, part) else panic("it's on"))
   if rest.is_empty() { "?" } else { rest.trim_suffix("; ") }
 }
 
@@ -405,14 +405,14 @@ fn has_changed_below(before: Cabinet, now: Cabinet, at: Size) -> Bool {
 }
 
 test "the notes have just what he has said, and forget a push that a move could change" {
-  shift = each_room()
-  cabinet = shift.call.cabinet
+  game = each_room()
+  cabinet = game.call.cabinet
   for own in cabinet.manual.steps {
     part = own.part
     at = place_of(cabinet, part)
-    expect note_before_count(shift, part) == if at is none { "OFF" } else { "?" }
+    expect note_before_count(game, part) == if at is none { "OFF" } else { "?" }
 
-    looked = after(shift, "look {name(shift, part)}")
+    looked = after(game, "look {name(game, part)}")
     position = if at is some(place) { cabinet.manual.steps[place].part.position } else { "OFF" }
     note = note_on(looked, part)
     check_says(note, [(own.looks(), true), (position, true)])
@@ -420,11 +420,11 @@ test "the notes have just what he has said, and forget a push that a move could 
       == cabinet.backwards.has(part)
 
     place = at else continue
-    pushed = after(shift, "push {name(shift, part)}")
+    pushed = after(game, "push {name(game, part)}")
     expect note_before_count(pushed, part) == true_push(cabinet, place)
 
     var rng = random.new(place)
-    moved = after(pushed, some_work(edit rng, cabinet, shift.call.puzzle.names))
+    moved = after(pushed, some_work(edit rng, cabinet, game.call.puzzle.names))
     now = moved.call.cabinet
     is_dropped = has_changed(cabinet, now, place)
       or (not is_loose(cabinet, place) and has_changed_below(cabinet, now, place))
@@ -434,26 +434,26 @@ test "the notes have just what he has said, and forget a push that a move could 
 }
 
 test "he can't measure a 30 mm screw when the box has none" {
-  shift = Shift(2)
-  expect ask_desk(shift, "manual").contains(" 0 x 30 mm")
-  expect not ask_desk(shift, "look twirly").contains("paperclip")
+  game = Game.endless(2)
+  expect ask_desk(game, "manual").contains(" 0 x 30 mm")
+  expect not ask_desk(game, "look twirly").contains("paperclip")
 }
 
 test "he talks of just the kinds of screw that he has" {
-  shift = each_room()
-  cabinet = shift.call.cabinet
+  game = each_room()
+  cabinet = game.call.cabinet
   in_room = cabinet.places.flat_map(place => place.screws) + cabinet.saucer
   lengths = Set.of(in_room.map(size => Text(length_of(size.millimeters) else panic("it's new"))))
 
   var known = Set<Text>(), measured = Set<Text>()
   for called in screw_names {
-    (_, some(rest)) = ask_desk(shift, "look {called}").cut_text("as long as ") else continue
+    (_, some(rest)) = ask_desk(game, "look {called}").cut_text("as long as ") else continue
     known.add(called)
     measured.add(rest.cut('.').0)
   }
 
   expect measured == lengths and known.size == lengths.size
   for line in ["notes", "count"] {
-    check_says(ask_desk(shift, line), screw_names.map(called => (called[..], known.has(called))))
+    check_says(ask_desk(game, line), screw_names.map(called => (called[..], known.has(called))))
   }
 }

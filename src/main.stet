@@ -1,7 +1,7 @@
 // One Screw Left Over: staff a furniture helpline, and find out which step the caller got wrong.
 import cli
 import io
-import ./shift { Shift }
+import ./game { Game }
 
 // Staff a furniture helpline.
 data Options {
@@ -14,17 +14,17 @@ Options is cli.Cli { shift as "--shift NUMBER", call as "-c --call NUMBER" }
 // New shifts get numbers that are short enough to pass on to a friend.
 const random_shifts = 100_000
 
-fn start(options: Options) -> Shift {
-  if options.call is some(first_call) { return Shift(first_call) }
-  Shift.of_five(options.shift else u32(Random.below(random_shifts)))
+fn start(options: Options) -> Game {
+  if options.call is some(first_call) { return Game.endless(first_call) }
+  Game.shift(options.shift else u32(Random.below(random_shifts)))
 }
 
-fn play(take shift: Shift) {
+fn play(take game: Game) {
   var input = io.stdin()
-  Console.print("{shift.opening()}\n")
-  while not shift.has_ended {
+  Console.print("{game.opening()}\n")
+  while not game.has_ended {
     line = input.read_line() else break
-    reply = shift.handle(line.utf8_lossy())
+    reply = game.handle(line.utf8_lossy())
     if not reply.is_empty() { Console.print("{reply}\n") }
   }
 }

@@ -1,29 +1,29 @@
 import random { Rng }
 import ./design { pick }
 import ./helpers/samples { note_on, part_at, some_work }
-import ./shift { Shift }
+import ./game { Game }
 
-fn after(take shift: Shift, lines: Str) -> Shift {
-  for line in lines.split(',') { _ = shift.handle(line) }
-  shift
+fn after(take game: Game, lines: Str) -> Game {
+  for line in lines.split(',') { _ = game.handle(line) }
+  game
 }
 
 // Returns the note on the one piece whose name has these words.
-fn note(shift: Shift, words: Str) -> Text {
-  names = shift.call.puzzle.names
+fn note(game: Game, words: Str) -> Text {
+  names = game.call.puzzle.names
   [part] = names.parts().filter(part => names.piece(part).contains(words))[..]
     else panic("one piece should be called {words}")
-  note_on(shift, part)
+  note_on(game, part)
 }
 
 test "the notes follow the slack joint through a repair" {
-  shift = after(Shift(4242), "push cat, push sword, push trough, count cat, remove boomerang")
-  expect note(shift, "cat") == "LOOSE at its own screws"
-  expect note(shift, "sword") == "solid"
-  expect note(shift, "trough") == "sways with something else"
-  expect note(shift, "boomerang") == "OFF"
+  game = after(Game.endless(4242), "push cat, push sword, push trough, count cat, remove boomerang")
+  expect note(game, "cat") == "LOOSE at its own screws"
+  expect note(game, "sword") == "solid"
+  expect note(game, "trough") == "sways with something else"
+  expect note(game, "boomerang") == "OFF"
 
-  opened = after(shift, "remove trough, count cat")
+  opened = after(game, "remove trough, count cat")
   expect note(opened, "trough") == "OFF"
   expect note(opened, "cat") == "LOOSE at its own screws; counted 1 dark, 1 empty hole"
 
@@ -35,38 +35,38 @@ test "the notes follow the slack joint through a repair" {
 }
 
 test "a move drops the pushes of its piece and of what's fixed to it" {
-  shift = after(Shift(4242), "push Gerald, push plank, remove wand")
-  expect note(shift, "Gerald") == "solid" and note(shift, "short plank") == "solid"
+  game = after(Game.endless(4242), "push Gerald, push plank, remove wand")
+  expect note(game, "Gerald") == "solid" and note(game, "short plank") == "solid"
 
-  unscrewed = after(shift, "unscrew floppy")
+  unscrewed = after(game, "unscrew floppy")
   expect note(unscrewed, "Gerald") == "solid"
   expect note(unscrewed, "short plank") == "?" and note(unscrewed, "floppy") == "?"
   expect note(after(unscrewed, "screw floppy"), "short plank") == "?"
 }
 
 test "a piece stays loose in the notes when the one that it's fixed to is worked on" {
-  shift = after(Shift(67), "push bathtub, push elbow, count bathtub")
-  expect note(shift, "bathtub") == "LOOSE at its own screws; counted 1 greasy, 2 shiny"
+  game = after(Game.endless(67), "push bathtub, push elbow, count bathtub")
+  expect note(game, "bathtub") == "LOOSE at its own screws; counted 1 greasy, 2 shiny"
 
-  unscrewed = after(shift, "unscrew bathtub")
+  unscrewed = after(game, "unscrew bathtub")
   expect note(unscrewed, "bathtub") == "?"
   expect note(unscrewed, "elbow") == "LOOSE at its own screws"
 }
 
 test "a count is a piece's last fact, whenever it was asked" {
-  expect note(after(Shift(7), "count coffin, look coffin, push coffin"), "coffin")
+  expect note(after(Game.endless(7), "count coffin, look coffin, push coffin"), "coffin")
     == "LOOSE at its own screws; open box; sliding in and out at the front; rough side showing; "
       + "counted 2 brassy, 1 hole that lines up with nothing"
 }
 
 test "a piece with no screws is counted on the cabinet, but not on the carpet" {
-  shift = after(Shift(4242), "remove wand, count wand, unscrew floppy, count floppy")
-  expect note(shift, "floppy") == "counted no screws, 2 empty holes"
-  expect note(shift, "wand") == "OFF"
+  game = after(Game.endless(4242), "remove wand, count wand, unscrew floppy, count floppy")
+  expect note(game, "floppy") == "counted no screws, 2 empty holes"
+  expect note(game, "wand") == "OFF"
 }
 
 test "a twin's notes stay with it in the other's place" {
-  opened = after(Shift(4242), "remove boomerang, remove trough, push cat, count cat")
+  opened = after(Game.endless(4242), "remove boomerang, remove trough, push cat, count cat")
   swapped = after(opened, "remove cat, remove sword, turn sword, fit sword at 7")
   expect note(swapped, "cat") == "OFF"
   expect note(swapped, "sword") == "counted 1 dark, 2 holes that line up with nothing"
@@ -75,48 +75,48 @@ test "a twin's notes stay with it in the other's place" {
 }
 
 test "the whole count ends the notes until he makes a move" {
-  var shift = Shift(4242)
-  blank = shift.handle("notes")
+  var game = Game.endless(4242)
+  blank = game.handle("notes")
   for line in ["count", "remove trough"] {
-    _ = shift.handle(line)
-    expect shift.handle("notes")
+    _ = game.handle(line)
+    expect game.handle("notes")
       == "{blank}\nIn view: 12 brassy, 6 dark, 0 shiny. In the saucer: 1 dark."
   }
 
-  _ = shift.handle("remove boomerang")
-  expect shift.handle("notes").ends_with("The leftover was dark.")
+  _ = game.handle("remove boomerang")
+  expect game.handle("notes").ends_with("The leftover was dark.")
 }
 
 test "a whole count that's too long for the screen is wrapped" {
-  var shift = Shift(4242)
-  names = copy shift.call.puzzle.names
-  for step in shift.call.cabinet.manual.steps.reversed() {
-    _ = shift.handle("remove {names.piece(step.part)}")
+  var game = Game.endless(4242)
+  names = copy game.call.puzzle.names
+  for step in game.call.cabinet.manual.steps.reversed() {
+    _ = game.handle("remove {names.piece(step.part)}")
   }
 
-  _ = shift.handle("count")
-  expect shift.handle("notes")
+  _ = game.handle("count")
+  expect game.handle("notes")
     .ends_with("\nIn view: 0 brassy, 0 dark, 0 shiny. In the saucer: 20 brassy, 18 dark, 8\nshiny.")
 }
 
 test "a screw's length stays in the notes for the rest of the call, and wraps" {
-  var shift = after(Shift(4257), "look twirly, look dark, remove floppy")
-  expect shift.handle("notes").ends_with(
+  var game = after(Game.endless(4257), "look twirly, look dark, remove floppy")
+  expect game.handle("notes").ends_with(
     "\nHe calls the screws dark (fingernail), greasy, twirly (thumb). The leftover\nwas dark."
   )
 
-  shift = after(shift, "hang up, next")
-  expect not shift.handle("notes").contains("(")
+  game = after(game, "hang up, next")
+  expect not game.handle("notes").contains("(")
 }
 
 test "the notes give just the length that he told, for the screw that he was asked about" {
-  var shift = Shift(u32(each(0..40)))
-  names = copy shift.call.puzzle.names
+  var game = Game.endless(u32(each(0..40)))
+  names = copy game.call.puzzle.names
   for told, size in names.sizes() {
-    expect shift.handle("notes").count("(") == told
-    said = shift.handle("look {names.screw(size)}").replace("\n", " ")
+    expect game.handle("notes").count("(") == told
+    said = game.handle("look {names.screw(size)}").replace("\n", " ")
     length = (between(said, "as long as ", ".") else panic("he measures it")).words().last()
-    notes = shift.handle("notes").replace("\n", " ")
+    notes = game.handle("notes").replace("\n", " ")
     expect between(notes, "{names.screw(size)} (", ")") == length
   }
 }
@@ -182,13 +182,13 @@ fn Paper.about(self, part: Part, cabinet: Cabinet) -> Text {
 }
 
 // Returns a line, which he may well refuse, and the piece that it names if it names any.
-fn some_request(edit rng: Rng, shift: Shift) -> (Text, Part) {
-  names = shift.call.puzzle.names
+fn some_request(edit rng: Rng, game: Game) -> (Text, Part) {
+  names = game.call.puzzle.names
   verbs: List<Text> = [
     "push", "push", "push", "push", "count", "count", "remove", "fit", "turn", "unscrew", "screw",
   ]
   line = if rng.chance(0.35) {
-    some_work(edit rng, shift.call.cabinet, names)
+    some_work(edit rng, game.call.cabinet, names)
   } else {
     "{pick(edit rng, verbs)} {names.piece(pick(edit rng, names.parts()))}"
   }
@@ -199,19 +199,19 @@ fn some_request(edit rng: Rng, shift: Shift) -> (Text, Part) {
 
 test "the notes are those that a player would keep on paper" {
   number = u32(each(0..300))
-  var shift = Shift(number), paper = Paper {}, rng = random.new(number)
-  while shift.call.stage == :talking {
-    (line, piece) = some_request(edit rng, shift)
-    moves_before = shift.call.moves_made
-    said = shift.handle(line).words().list().join(" ")
-    if shift.call.moves_made > moves_before { paper.cross_out(piece, shift.call.cabinet) }
+  var game = Game.endless(number), paper = Paper {}, rng = random.new(number)
+  while game.call.stage == :talking {
+    (line, piece) = some_request(edit rng, game)
+    moves_before = game.call.moves_made
+    said = game.handle(line).words().list().join(" ")
+    if game.call.moves_made > moves_before { paper.cross_out(piece, game.call.cabinet) }
     paper.write_down(piece, said)
 
-    for part in shift.call.puzzle.names.parts() {
-      expect (line, note_on(shift, part)) == (line, paper.about(part, shift.call.cabinet))
+    for part in game.call.puzzle.names.parts() {
+      expect (line, note_on(game, part)) == (line, paper.about(part, game.call.cabinet))
     }
 
-    notes = shift.handle("notes").replace("\n", " ")
+    notes = game.handle("notes").replace("\n", " ")
     expect notes.cut_text("In view: ").1 == paper.total
   }
 }

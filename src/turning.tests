@@ -5,94 +5,94 @@ import ./callers { remark }
 import ./design { pick }
 import ./helpers/samples { note_on, some_work }
 import ./screen
-import ./shift { Shift }
+import ./game { Game }
 import ./troubles { Trouble }
 
 // Returns each paragraph of his reply to the last of the lines, which have commas between them.
-fn say(edit shift: Shift, lines: Str) -> List<Text> {
+fn say(edit game: Game, lines: Str) -> List<Text> {
   var reply = ""
-  for line in lines.split(',') { reply = shift.handle(line) }
+  for line in lines.split(',') { reply = game.handle(line) }
   (said, _) = reply.words().list().join(" ").cut_text(" [patience")
-  said.split_text("{shift.call.caller.first_name}: ")[1..].map(words => Text(words.trim()))
+  said.split_text("{game.call.caller.first_name}: ")[1..].map(words => Text(words.trim()))
 }
 
-fn patience_and_moves(shift: Shift) -> (Int, Int) { (shift.call.patience, shift.call.moves_made) }
+fn patience_and_moves(game: Game) -> (Int, Int) { (game.call.patience, game.call.moves_made) }
 
 const gerald_turned: Text = "Off, round and back on. The rough side is showing. Rustic, I call it. "
   + "It's got 1 pointy one in it. And 1 hole that lines up with nothing."
 
 test "he turns a piece in one move, and a second turn puts it back" {
-  var shift = Shift(4258)
-  expect say(edit shift, "turn Gerald") == [gerald_turned]
-  expect patience_and_moves(shift) == (29, 1)
-  expect say(edit shift, "push Gerald")[0].contains("loose right at its own screws")
-  expect say(edit shift, "flip Gerald") == [
+  var game = Game.endless(4258)
+  expect say(edit game, "turn Gerald") == [gerald_turned]
+  expect patience_and_moves(game) == (29, 1)
+  expect say(edit game, "push Gerald")[0].contains("loose right at its own screws")
+  expect say(edit game, "flip Gerald") == [
     "Off, round and back on. The smooth side is showing. It's got 2 pointy ones in it.",
     "So that's every piece on, and I've still got 1 posh one in the saucer.",
   ]
-  expect patience_and_moves(shift) == (27, 2)
+  expect patience_and_moves(game) == (27, 2)
 }
 
 test "the notes lose its push and the whole count, and gain its count" {
-  var shift = Shift(4258)
-  _ = say(edit shift, "push poking, look Gerald, push Gerald, count, turn Gerald")
-  expect note_on(shift, :cornice)
+  var game = Game.endless(4258)
+  _ = say(edit game, "push poking, look Gerald, push Gerald, count, turn Gerald")
+  expect note_on(game, :cornice)
     == "wooden bar; perched right at the very peak; rough side showing; "
       + "counted 1 pointy, 1 hole that lines up with nothing"
-  expect note_on(shift, :kick_board) == "solid"
-  expect not shift.handle("notes").contains("In view")
+  expect note_on(game, :kick_board) == "solid"
+  expect not game.handle("notes").contains("In view")
 }
 
 test "he won't turn a piece that's held or covered" {
-  var shift = Shift(4258)
-  expect say(edit shift, "turn paving slab") == ["It won't come. Gerald is holding it in place."]
-  expect say(edit shift, "turn bent thing")
+  var game = Game.endless(4258)
+  expect say(edit game, "turn paving slab") == ["It won't come. Gerald is holding it in place."]
+  expect say(edit game, "turn bent thing")
     == ["I can't get the screwdriver in. The floppy bit is in the way."]
-  expect patience_and_moves(shift) == (28, 0)
-  expect shift.call.puzzle.names.parts().all(part => note_on(shift, part) == "?")
+  expect patience_and_moves(game) == (28, 0)
+  expect game.call.puzzle.names.parts().all(part => note_on(game, part) == "?")
 }
 
 test "a piece that's turned on the carpet stays there" {
-  var shift = Shift(4258)
-  expect say(edit shift, "remove Gerald, turn Gerald")
+  var game = Game.endless(4258)
+  expect say(edit game, "remove Gerald, turn Gerald")
     == ["Turned. The rough side is showing. Rustic, I call it."]
-  expect shift.call.cabinet.floor == [:cornice] and patience_and_moves(shift) == (28, 2)
+  expect game.call.cabinet.floor == [:cornice] and patience_and_moves(game) == (28, 2)
 }
 
 test "a piece that was unscrewed is screwed down again" {
-  var shift = Shift(4258)
-  expect say(edit shift, "unscrew poking, turn poking")[0]
+  var game = Game.endless(4258)
+  expect say(edit game, "unscrew poking, turn poking")[0]
     .ends_with("It's got 3 greasy ones in it. And 1 hole that lines up with nothing.")
-  expect patience_and_moves(shift) == (28, 2)
-  expect say(edit shift, "count")[0]
+  expect patience_and_moves(game) == (28, 2)
+  expect say(edit game, "count")[0]
     .ends_with("In the saucer, I've got 1 greasy one and 1 posh one.")
-  expect patience_and_moves(shift) == (27, 2)
+  expect patience_and_moves(game) == (27, 2)
 }
 
 test "a hole stays empty if the saucer has no screw for it" {
-  var shift = Shift(4261)
-  expect say(edit shift, "turn boomerang")[0]
+  var game = Game.endless(4261)
+  expect say(edit game, "turn boomerang")[0]
     == "Off, round and back on. The writing on it is upside down. Foreign, I suppose. "
       + "It's got 1 dark one in it. And 1 hole that lines up with nothing."
-  expect say(edit shift, "turn boomerang")[0]
+  expect say(edit game, "turn boomerang")[0]
     == "Off, round and back on. The writing on it is the right way up. "
       + "It's got 1 dark one in it. And 1 empty hole, for ventilation I assume."
 }
 
 test "a twin goes back in the place that it was in, though that's the other's" {
-  var shift = Shift(4246)
-  expect say(edit shift, "remove sail, turn tea tray")[0]
+  var game = Game.endless(4246)
+  expect say(edit game, "remove sail, turn tea tray")[0]
     .ends_with("It's got 1 pointy one in it. And 1 hole that lines up with nothing.")
-  [seen] = say(edit shift, "look tea tray")[..] else panic("he has no remark to make")
+  [seen] = say(edit game, "look tea tray")[..] else panic("he has no remark to make")
   expect seen.contains("at belt height") and seen.contains("The rough side is showing.")
-  expect patience_and_moves(shift) == (27, 2)
+  expect patience_and_moves(game) == (27, 2)
 }
 
 test "he turns a piece in a hurry, and after a fright" {
-  var shift = Shift.of_five(4255)
-  _ = say(edit shift, "hang up, next, turn cricket stump")
-  expect patience_and_moves(shift) == (19, 1)
-  expect say(edit shift, "hang up, next, hang up, next, turn Gerald") == [gerald_turned]
+  var game = Game.shift(4255)
+  _ = say(edit game, "hang up, next, turn cricket stump")
+  expect patience_and_moves(game) == (19, 1)
+  expect say(edit game, "hang up, next, hang up, next, turn Gerald") == [gerald_turned]
 }
 
 test "no trouble stops him" {
@@ -101,32 +101,32 @@ test "no trouble stops him" {
 }
 
 test "each word for it does the same" {
-  var shift = Shift(4258)
+  var game = Game.endless(4258)
   line = each("t Gerald", "flip Gerald", "turn Gerald round", "flip Gerald over, please")
-  expect shift.handle(line).starts_with(screen.spoken(shift.call, gerald_turned))
+  expect game.handle(line).starts_with(screen.spoken(game.call, gerald_turned))
 }
 
 test "his mood comes after any remark on the job" {
-  var shift = Shift(4258)
-  _ = say(edit shift, "{"count, ".repeat(8)}turn Gerald")
-  expect say(edit shift, "turn Gerald")[1..] == [
+  var game = Game.endless(4258)
+  _ = say(edit game, "{"count, ".repeat(8)}turn Gerald")
+  expect say(edit game, "turn Gerald")[1..] == [
     "So that's every piece on, and I've still got 1 posh one in the saucer.",
-    remark(shift.call.caller, :restless),
+    remark(game.call.caller, :restless),
   ]
 }
 
 // A call after a few moves, with some looks, pushes and counts in the notes.
-fn under_way(number: u32) -> Shift {
-  var shift = Shift(number), rng = random.new(number)
-  names = copy shift.call.puzzle.names
+fn under_way(number: u32) -> Game {
+  var game = Game.endless(number), rng = random.new(number)
+  names = copy game.call.puzzle.names
   verbs: List<Text> = ["look", "push", "count"]
   for _ in 0..number % 8 {
-    if shift.call.stage != :talking { return Shift(number) }
-    _ = shift.handle(some_work(edit rng, shift.call.cabinet, names))
-    _ = shift.handle("{pick(edit rng, verbs)} {names.piece(pick(edit rng, names.parts()))}")
+    if game.call.stage != :talking { return Game.endless(number) }
+    _ = game.handle(some_work(edit rng, game.call.cabinet, names))
+    _ = game.handle("{pick(edit rng, verbs)} {names.piece(pick(edit rng, names.parts()))}")
   }
 
-  shift
+  game
 }
 
 test "a turn leaves the cabinet and the notes just as remove, turn and fit would" {
@@ -148,7 +148,7 @@ test "a turn leaves the cabinet and the notes just as remove, turn and fit would
 }
 
 test "the shortest repair turns a piece in one move, so taking it off first misses that star" {
-  var lost = Shift(7), quick = Shift(7), slow = Shift(7)
+  var lost = Game.endless(7), quick = Game.endless(7), slow = Game.endless(7)
   expect lost.handle("hang up").contains("""
     It can be done in 3 moves:
       remove the whatsit

@@ -5,7 +5,7 @@ import ./names { names_for, vague_names }
 import ./parts { Part, Shape }
 import ./puzzle { Puzzle }
 import ./helpers/samples { puzzle_for }
-import ./shift { Shift }
+import ./game { Game }
 
 const verbs: List<Text> = [
   "help", "h", "?", "manual", "m", "instructions", "notes", "n", "names", "hang", "hangup", "next",
@@ -17,13 +17,13 @@ const verbs: List<Text> = [
 const farewells: List<Text> = ["hang", "hang up", "hangup", "quit", "q", "exit"]
 
 // He starts with all his patience, so no one request can make him hang up.
-fn ends_anything(take shift: Shift, line: Str) -> Bool {
-  _ = shift.handle(line)
-  shift.has_ended or shift.call.stage != :talking
+fn ends_anything(take game: Game, line: Str) -> Bool {
+  _ = game.handle(line)
+  game.has_ended or game.call.stage != :talking
 }
 
 test "a line ends the call or the game just if that's all that it says" {
-  shift = Shift(4242)
+  game = Game.endless(4242)
   endings: List<Text> = [
     "", "up", "on", "in", "off", "down", "back", "around", "one", "3", "fiddling", "the screws",
     "the surfboard", "up the surfboard", "the door up", "on a second", "up on",
@@ -32,19 +32,17 @@ test "a line ends the call or the game just if that's all that it says" {
     for ending in endings {
       line = Text("{verb} {ending}".trim())
       for typed in [line, "{line.upper_ascii()}, please."] {
-        expect (typed, ends_anything(shift, typed)) == (typed, farewells.has(line))
+        expect (typed, ends_anything(game, typed)) == (typed, farewells.has(line))
       }
     }
   }
 }
 
 test "no line that names a piece ends the call or the game" (number: u32) {
-  shift = Shift(number)
-  names = shift.call.puzzle.names
+  game = Game.endless(number)
+  names = game.call.puzzle.names
   for verb in verbs + farewells {
-    for part in names.parts() {
-      expect not ends_anything(shift, "{verb} {names.piece(part)}")
-    }
+    for part in names.parts() { expect not ends_anything(game, "{verb} {names.piece(part)}") }
   }
 }
 
@@ -199,21 +197,21 @@ fn with_mark(line: Str, mark: Str) -> List<Text> {
   lines
 }
 
-fn reply(take shift: Shift, line: Str) -> Text { shift.handle(line) }
+fn reply(take game: Game, line: Str) -> Text { game.handle(line) }
 
 const marks: List<Text> = [
   ".", ",", "!", "?", ";", ":", "…", "(", ")", "[", "]", "\"", "'", "`", "‘", "’", "“", "”",
 ]
 
 test "no punctuation around a word changes the answer to a line" {
-  shift = Shift(77)
+  game = Game.endless(77)
   mark = each(marks + ["??", "?!", ".?\""])
   endings: List<Text> = ["", "elbow", "the elbow at 3", "up", "3", "left over", "giraffe"]
   for verb in verbs.filter(verb => verb != "?") + ["3", "dance"] {
     for ending in endings {
-      plain = reply(shift, "{verb} {ending}")
+      plain = reply(game, "{verb} {ending}")
       for line in with_mark("{verb} {ending}", mark) {
-        expect (line, reply(shift, line)) == (line, plain)
+        expect (line, reply(game, line)) == (line, plain)
       }
     }
   }
@@ -223,7 +221,7 @@ test "no punctuation around a word changes the answer to a line" {
 fn run_of(picks: [u8]) -> Text { picks.map(pick => marks[Int(pick) % marks.size]).join("") }
 
 test "any run of marks does what a full stop would, wherever it is" (picks: List<u8>, first: u8) {
-  shift = Shift(77)
+  game = Game.endless(77)
   run = run_of([first]) + run_of(picks)
   for line in [
     "_push_ _the_ _elbow_",
@@ -242,12 +240,12 @@ test "any run of marks does what a full stop would, wherever it is" (picks: List
     "look left_ _over",
   ] {
     marked = line.replace("_", run)
-    expect (marked, reply(shift, marked)) == (marked, reply(shift, line.replace("_", ".")))
+    expect (marked, reply(game, marked)) == (marked, reply(game, line.replace("_", ".")))
   }
 }
 
 test "a character that isn't one of those marks stays part of its word" {
-  puzzle = Shift(77).call.puzzle
+  puzzle = Game.endless(77).call.puzzle
   other = each("-", "+", "*", "_", "/", "\{", "<", "é", "–", "•", "«", "„")
   for line in ["push {other}elbow", "push elbow{other}", "push “{other}elbow{other}”"] {
     expect (line, understood(line, puzzle)) == (line, none)
@@ -261,12 +259,12 @@ test "punctuation with no words says nothing, unless it's one question mark" {
 }
 
 test "a line accuses him just if it says blame" {
-  start = Shift(4242)
+  start = Game.endless(4242)
   for verb in verbs + ["", "step", "at", "the", "please", "trough", "3"] {
     for ending in ["3", "7", "7?", "step 3", "3, please"] {
-      var shift = copy start
-      _ = shift.handle("{verb} {ending}")
-      has_accused = shift.call.has_accused_falsely or shift.call.is_step_named
+      var game = copy start
+      _ = game.handle("{verb} {ending}")
+      has_accused = game.call.has_accused_falsely or game.call.is_step_named
       expect (verb, ending, has_accused) == (verb, ending, verb is "blame" | "b")
     }
   }

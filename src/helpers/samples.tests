@@ -6,7 +6,7 @@ import ../manual { Manual, Step }
 import ../names { Names }
 import ../parts { Part }
 import ../puzzle { Puzzle }
-import ../shift { Shift }
+import ../game { Game }
 
 pub const base = 0
 pub const left = 1
@@ -105,8 +105,8 @@ pub fn is_hidden(cabinet: Cabinet, at: Size) -> Bool {
 }
 
 // Returns what the notes say beside a piece's name.
-pub fn note_on(take shift: Shift, part: Part) -> Text {
-  rows = shift.handle("notes").replace("\n{" ".repeat(25)}", " ").lines().map(row => Text(row))
-  label = "  {shift.call.puzzle.names.piece(part)}".pad_end(25)
+pub fn note_on(take game: Game, part: Part) -> Text {
+  rows = game.handle("notes").replace("\n{" ".repeat(25)}", " ").lines().map(row => Text(row))
+  label = "  {game.call.puzzle.names.piece(part)}".pad_end(25)
   rows.filter(row => row.starts_with(label))[0].trim_prefix(label)
 }

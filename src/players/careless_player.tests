@@ -3,7 +3,7 @@ import random
 import ../cabinet { Cabinet }
 import ../design
 import ../parts { Screw }
-import ../shift { Shift }
+import ../game { Game }
 
 const verbs: List<Text> = [
   "remove", "remove", "remove", "fit", "fit", "turn", "unscrew", "screw", "look", "push", "count",
@@ -32,30 +32,30 @@ fn check_not_stuck(take cabinet: Cabinet) {
 fn check_screen(reply: Str) { expect reply.lines().all(line => line.size < 80) }
 
 test "no run of requests loses a part, jams the cabinet or overflows the screen" (number: u32) {
-  var shift = Shift(number), rng = random.new(number)
-  names = copy shift.call.puzzle.names
-  while shift.call.stage == :talking {
+  var game = Game.endless(number), rng = random.new(number)
+  names = copy game.call.puzzle.names
+  while game.call.stage == :talking {
     verb = design.pick(edit rng, verbs)
-    loose = shift.call.cabinet.floor
+    loose = game.call.cabinet.floor
     part =
       design.pick(edit rng, if loose.is_empty() or rng.chance(0.6) { names.parts() } else { loose })
     place = if verb == "fit" and rng.chance(0.3) { " at {rng.between(1, 11)}" } else { "" }
-    check_screen(shift.handle("{verb} {names.piece(part)}{place}"))
+    check_screen(game.handle("{verb} {names.piece(part)}{place}"))
 
-    cabinet = shift.call.cabinet
+    cabinet = game.call.cabinet
     check_inventory(cabinet)
     check_not_stuck(cabinet)
     expect cabinet.is_right() == (cabinet.floor.is_empty() and cabinet.saucer.is_empty())
   }
 
-  for line in ["notes", "help", "hang up", "next"] { check_screen(shift.handle(line)) }
+  for line in ["notes", "help", "hang up", "next"] { check_screen(game.handle(line)) }
 }
 
 test "any text after any command gets an answer" (text: Text) {
-  var shift = Shift(7)
+  var game = Game.endless(7)
   for verb in ["", "look ", "fit ", "blame ", "count "] {
     line = "{verb}{text}"
-    reply = shift.handle(line)
+    reply = game.handle(line)
     check_screen(reply)
     expect verb == "" or not reply.is_empty()
   }

@@ -4,12 +4,12 @@ import ../manual { Manual }
 import ../names
 import ../helpers/manual_reader { read_manual }
 import ../screen
-import ../shift { Shift }
+import ../game { Game }
 
 type Suspect { name: Text, at: Size, is_backwards: Bool, is_twin: Bool }
 
 type MethodicalPlayer {
-  shift: Shift,
+  game: Game,
   manual: Manual,
   nicknames: List<Text>,
   pushed: Set<Text> = Set(),
@@ -20,7 +20,7 @@ type MethodicalPlayer {
 }
 
 fn MethodicalPlayer.say(edit self, line: Str) -> Text {
-  reply = @shift.handle(line)
+  reply = @game.handle(line)
   @transcript += "> {line}\n{reply}\n"
   if reply.contains("The line is dead") { panic("he hung up:\n{@transcript}") }
   reply.words().list().join(" ")
@@ -151,21 +151,21 @@ fn MethodicalPlayer.solve(edit self, complaint: Str) {
 }
 
 fn play(number: u32) -> MethodicalPlayer {
-  var shift = Shift(number)
-  opening = screen.opening(shift.call)
+  var game = Game.endless(number)
+  opening = screen.opening(game.call)
   manual = read_manual(opening)
-  expect read_manual(shift.handle("manual")) == manual
+  expect read_manual(game.handle("manual")) == manual
 
-  rows = shift.handle("notes").lines().filter(line => line.ends_with("?")).map(line => Text(line))
+  rows = game.handle("notes").lines().filter(line => line.ends_with("?")).map(line => Text(line))
   nicknames = rows.map(row => Text(row.trim_suffix("?").trim()))
-  var player = MethodicalPlayer { shift, manual, nicknames }
+  var player = MethodicalPlayer { game, manual, nicknames }
   player.solve(opening.words().list().join(" "))
   player
 }
 
 fn check_wins(number: u32) {
   player = play(number)
-  call = player.shift.call
+  call = player.game.call
   expect call.cabinet.is_right() and call.is_step_named and not call.has_accused_falsely
   expect player.transcript.contains("[*] Fixed") and player.transcript.contains("[*] Named")
 }

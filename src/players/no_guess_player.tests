@@ -3,10 +3,10 @@
 import ../cabinet { Cabinet, Move }
 import ../helpers/player_knowledge { Knowledge, Question, Verb }
 import ../repair
-import ../shift { Shift }
+import ../game { Game }
 
 type NoGuessPlayer {
-  shift: Shift,
+  game: Game,
   known: Knowledge,
   lines_said: Size = 0,
   has_blamed: Bool = false,
@@ -14,8 +14,8 @@ type NoGuessPlayer {
 }
 
 fn NoGuessPlayer.say(edit self, line: Str) -> Text {
-  if @shift.call.stage != :talking { panic("he hung up:\n{@transcript}") }
-  reply = @shift.handle(line)
+  if @game.call.stage != :talking { panic("he hung up:\n{@transcript}") }
+  reply = @game.handle(line)
   @transcript += "\n> {line}\n{reply}"
   @lines_said += 1
   reply
@@ -127,18 +127,18 @@ fn NoGuessPlayer.solve(edit self) {
 }
 
 fn check_earns_every_star(number: u32) {
-  var shift = Shift.of_five(number)
+  var game = Game.shift(number)
   for row in 1..=5 {
-    opening = if row == 1 { shift.opening() } else { shift.handle("next") }
-    known = Knowledge(opening, shift.handle("notes"))
-    var player = NoGuessPlayer { shift, known, transcript: opening }
+    opening = if row == 1 { game.opening() } else { game.handle("next") }
+    known = Knowledge(opening, game.handle("notes"))
+    var player = NoGuessPlayer { game, known, transcript: opening }
     player.solve()
     if player.transcript.count("[*]") < 3 { panic("it lost a star:\n{player.transcript}") }
     if row == 5 {
       expect player.transcript.ends_with("15 stars out of 15. Employee of the month.")
     }
 
-    shift = player.shift
+    game = player.game
   }
 }
 

@@ -5,7 +5,7 @@ import ./report
 import ./rota { Row }
 import ./screen
 
-pub type Shift {
+pub type Game {
   pub readonly call: Call,
   pub readonly has_ended: Bool = false,
   number: u32? = none,  // Only a shift of five calls has one. Any other goes on until `quit`.
@@ -17,19 +17,19 @@ const blame_hint = "To tell him where he went wrong, say \"blame STEP\"."
 const log_question = "For the call log: which step did he first get wrong? Type its number."
 const what_next = "Type \"next\" for another call, or \"quit\"."
 
-pub fn Shift.new(first_call: u32) -> Shift { Shift { call: Call(first_call) } }
+pub fn Game.endless(first_call: u32) -> Game { Game { call: Call(first_call) } }
 
-pub fn Shift.of_five(number: u32) -> Shift { Shift { call: Row.first.call_from(number), number } }
+pub fn Game.shift(number: u32) -> Game { Game { call: Row.first.call_from(number), number } }
 
 // What the player reads as the call begins.
-pub fn Shift.opening(self) -> Text { screen.opening(@call, @row()) }
+pub fn Game.opening(self) -> Text { screen.opening(@call, @row()) }
 
 // The row of the call that's on the line, or of the next one if that's over.
-fn Shift.row(self) -> Row? {
+fn Game.row(self) -> Row? {
   if @number is none { none } else { Row.all[@calls_finished] }
 }
 
-pub fn Shift.handle(edit self, line: Str) -> Text {
+pub fn Game.handle(edit self, line: Str) -> Text {
   // The player never accuses him without saying so.
   claim before Call.hear(_, request) { request is not :blame(_) or commands.says_blame(line) }
 
@@ -55,7 +55,7 @@ pub fn Shift.handle(edit self, line: Str) -> Text {
   }
 }
 
-fn Shift.at_desk(edit self, action: Desk) -> Text {
+fn Game.at_desk(edit self, action: Desk) -> Text {
   match action {
     :help => screen.help
     :manual => @call.puzzle.as_built.manual.page()
@@ -80,7 +80,7 @@ fn Shift.at_desk(edit self, action: Desk) -> Text {
   }
 }
 
-fn Shift.say(edit self, request: Request) -> Text {
+fn Game.say(edit self, request: Request) -> Text {
   match @call.stage {
     :talking => {
       said = @call.hear(request)
@@ -100,7 +100,7 @@ fn Shift.say(edit self, request: Request) -> Text {
   }
 }
 
-fn Shift.finish_call(edit self) -> Text {
+fn Game.finish_call(edit self) -> Text {
   @calls_finished += 1
   @stars += report.stars(@call)
   if @number is some(number) and @calls_finished == Row.all.size {
@@ -111,6 +111,6 @@ fn Shift.finish_call(edit self) -> Text {
   "{report.page(@call)}\n\n{@tally()} {what_next}"
 }
 
-fn Shift.tally(self) -> Text {
+fn Game.tally(self) -> Text {
   "{@stars.with_noun("star", "stars")} from {@calls_finished.with_noun("call", "calls")}."
 }

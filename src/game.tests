@@ -6,79 +6,79 @@ import ./helpers/samples { is_hidden, manual_for, some_work }
 import ./symptoms
 
 test "only what the caller hears costs patience" {
-  var shift = Shift(7)
+  var game = Game.endless(7)
   for line in ["", "help", "manual", "notes", "dance", "push giraffe", "push", "blame 99"] {
-    _ = shift.handle(line)
+    _ = game.handle(line)
   }
 
-  expect shift.call.patience == 30
-  expect shift.handle("push the left side").contains("Don't get technical")
-  expect shift.call.patience == 29
+  expect game.call.patience == 30
+  expect game.handle("push the left side").contains("Don't get technical")
+  expect game.call.patience == 29
 }
 
 // Gives up on a call, and reads the repair off the report.
 fn printed_repair(number: u32) -> List<Text> {
-  var shift = Shift(number)
-  page = shift.handle("hang up")
+  var game = Game.endless(number)
+  page = game.handle("hang up")
   (_, some(moves)) = page.cut_text(" moves:\n") else panic("the report has a repair")
   moves.lines().filter(line => line.starts_with("  ")).map(line => copy line)
 }
 
-fn type_all(edit shift: Shift, lines: [Text]) -> Text {
+fn type_all(edit game: Game, lines: [Text]) -> Text {
   var reply = ""
-  for line in lines { reply = shift.handle(line) }
+  for line in lines { reply = game.handle(line) }
   reply
 }
 
 test "the printed repair can be typed in, and with the step it earns three stars" (number: u32) {
-  var shift = Shift(number)
-  expect type_all(edit shift, printed_repair(number)).ends_with(log_question)
-  expect shift.handle("count") == log_question
-  page = shift.handle("{shift.call.puzzle.mistake.at + 1}")
+  var game = Game.endless(number)
+  expect type_all(edit game, printed_repair(number)).ends_with(log_question)
+  expect game.handle("count") == log_question
+  page = game.handle("{game.call.puzzle.mistake.at + 1}")
   expect page.count("[*]") == 3 and page.contains("3 stars from 1 call.")
 }
 
 test "a wasted move and a wrong step each lose a star" {
-  var shift = Shift(7)
-  kick_board = copy shift.call.puzzle.names.piece(:kick_board)
-  _ = type_all(edit shift, ["unscrew {kick_board}", "screw {kick_board}"] + printed_repair(7))
-  page = shift.handle("13")
+  var game = Game.endless(7)
+  kick_board = copy game.call.puzzle.names.piece(:kick_board)
+  _ = type_all(edit game, ["unscrew {kick_board}", "screw {kick_board}"] + printed_repair(7))
+  page = game.handle("13")
   expect page.contains("[*] Fixed")
     and page.count("[ ]") == 2
     and page.contains("It can be done in")
 }
 
 test "a false accusation loses the star, even if the right step follows" {
-  var shift = Shift(7)
-  _ = type_all(edit shift, ["blame 13", "blame {shift.call.puzzle.mistake.at + 1}"])
-  page = type_all(edit shift, printed_repair(7))
+  var game = Game.endless(7)
+  _ = type_all(edit game, ["blame 13", "blame {game.call.puzzle.mistake.at + 1}"])
+  page = type_all(edit game, printed_repair(7))
   expect page.contains("[ ] Named") and page.count("[*]") == 2
 }
 
-test "a shift goes from call to call, and scores each once" {
-  var shift = Shift(u32.max_value())
-  expect shift.handle("next").contains("isn't over")
-  _ = type_all(edit shift, ["blame {shift.call.puzzle.mistake.at + 1}", "hang up", "hang up"])
-  expect shift.handle("count").starts_with("The line is dead.")
-  expect shift.handle("next").starts_with("==== Call 0 ====")
-  expect type_all(edit shift, List.filled(30, "count")).contains("Call 0 is over")
-  expect shift.handle("quit") == "You take off the headset. 1 star from 2 calls."
-  expect shift.has_ended
+test "an endless game goes from call to call, and scores each once" {
+  var game = Game.endless(u32.max_value())
+  expect game.handle("next").contains("isn't over")
+  _ = type_all(edit game, ["blame {game.call.puzzle.mistake.at + 1}", "hang up", "hang up"])
+  expect game.handle("count").starts_with("The line is dead.")
+  expect game.handle("next").starts_with("==== Call 0 ====")
+  expect type_all(edit game, List.filled(30, "count")).contains("Call 0 is over")
+  expect game.handle("quit") == "You take off the headset. 1 star from 2 calls."
+  expect game.has_ended
 }
 
 test "the notes start blank, and keep up with what he has said" {
-  var shift = Shift(7)
-  expect shift.handle("notes").count(" ?\n") == 14
-  name = copy shift.call.puzzle.names.piece(:kick_board)
-  asked = type_all(edit shift, ["look {name}", "push {name}", "notes"])
+  var game = Game.endless(7)
+  expect game.handle("notes").count(" ?\n") == 14
+  name = copy game.call.puzzle.names.piece(:kick_board)
+  asked = type_all(edit game, ["look {name}", "push {name}", "notes"])
   expect asked.contains("solid; wooden bar; along the front") and asked.count(" ?\n") == 13
-  moved = type_all(edit shift, ["remove {name}", "turn {name}", "notes"])
+  moved = type_all(edit game, ["remove {name}", "turn {name}", "notes"])
   expect moved.contains("OFF; wooden bar; rough side showing") and not moved.contains("solid")
 }
 
 test "quitting at the call log keeps the stars for the repair" {
-  var shift = Shift(7)
-  expect type_all(edit shift, printed_repair(7) + ["quit"]).ends_with("2 stars from 1 call.")
+  var game = Game.endless(7)
+  expect type_all(edit game, printed_repair(7) + ["quit"]).ends_with("2 stars from 1 call.")
 }
 
 // Whether two callers have the same names and saucers, and cabinets that differ only out of sight.
@@ -96,7 +96,7 @@ fn look_alike(a: Call, b: Call) -> Bool {
 }
 
 // Returns two desks whose callers made different mistakes in the same cabinet, both out of sight.
-fn two_worlds(seed: Int) -> (Shift, Shift) {
+fn two_worlds(seed: Int) -> (Game, Game) {
   var rng = random.new(seed)
   manual = manual_for(seed)
   var calls = mistakes.possible(manual).map(mistake => {
@@ -107,7 +107,7 @@ fn two_worlds(seed: Int) -> (Shift, Shift) {
   rng.shuffle(edit calls)
   for at, first in calls {
     if calls[..at].first_where(other => look_alike(first, other)) is some(second) {
-      return (Shift { call: first }, Shift { call: second })
+      return (Game { call: first }, Game { call: second })
     }
   }
 
@@ -115,8 +115,8 @@ fn two_worlds(seed: Int) -> (Shift, Shift) {
 }
 
 // The replies to everything that the player could ask next, and the notes after each.
-fn all_replies(shift: Shift, pushed: [Text]) -> List<Text> {
-  names = shift.call.puzzle.names
+fn all_replies(game: Game, pushed: [Text]) -> List<Text> {
+  names = game.call.puzzle.names
   var lines: List<Text> = ["count", "look screw", "manual"] + pushed.map(name => "push {name}")
   for part in names.parts() {
     for verb in ["look", "count", "remove", "fit", "turn", "unscrew", "screw"] {
@@ -125,7 +125,7 @@ fn all_replies(shift: Shift, pushed: [Text]) -> List<Text> {
   }
 
   lines.map(line => {
-    var asked = copy shift
+    var asked = copy game
     reply = asked.handle(line)
     "> {line}\n{reply}\n{asked.handle("notes")}"
   })
@@ -161,7 +161,7 @@ test "until a joint is uncovered, only a push or a blame tells what's wrong in i
 
 test "the step in the report is the only one that the call log accepts" {
   number = u32(each(0..60))
-  var lost = Shift(number), fixed = Shift(number)
+  var lost = Game.endless(number), fixed = Game.endless(number)
   (_, some(story)) = lost.handle("hang up").cut_text("At step ") else panic("it names a step")
   (reported, _) = story.cut(',')
   _ = type_all(edit fixed, printed_repair(number))
@@ -173,98 +173,98 @@ test "the step in the report is the only one that the call log accepts" {
 
 test "one move too many loses the star" {
   number = u32(each(0..40))
-  var shift = Shift(number), lines = printed_repair(number)
-  if shift.call.puzzle.mistake.slip != :skipped_screw { return }
+  var game = Game.endless(number), lines = printed_repair(number)
+  if game.call.puzzle.mistake.slip != :skipped_screw { return }
   at = lines.find_where(line => line.starts_with("  screw ")) else panic("it needs a screw")
   lines.insert(at, "un{lines[at].trim()}")
-  page = type_all(edit shift, lines + ["hang up"])
+  page = type_all(edit game, lines + ["hang up"])
   expect page.contains("[*] Fixed") and page.contains("[ ] Found the shortest")
 }
 
 test "a cabinet that's back together but still wrong earns nothing" {
-  var shift = Shift(7)
-  kick_board = copy shift.call.puzzle.names.piece(:kick_board)
-  reply = type_all(edit shift, ["count", "remove {kick_board}", "fit {kick_board}"])
+  var game = Game.endless(7)
+  kick_board = copy game.call.puzzle.names.piece(:kick_board)
+  reply = type_all(edit game, ["count", "remove {kick_board}", "fit {kick_board}"])
   expect reply.ends_with("[patience {"#".repeat(27)}... 27, moves 2]")
-  page = shift.handle("hang up")
+  page = game.handle("hang up")
   expect page.count("[ ]") == 3 and page.contains("0 stars from 1 call.")
 }
 
 test "quitting during a repair leaves the call unscored" {
-  var shift = Shift(7)
-  lines: List<Text> = ["blame {shift.call.puzzle.mistake.at + 1}", "quit"]
-  expect type_all(edit shift, lines).ends_with("0 stars from 0 calls.")
+  var game = Game.endless(7)
+  lines: List<Text> = ["blame {game.call.puzzle.mistake.at + 1}", "quit"]
+  expect type_all(edit game, lines).ends_with("0 stars from 0 calls.")
 }
 
 test "a name that's unclear doesn't give away the manual's" {
-  var shift = Shift(7)
-  expect shift.handle("push plank") == "That could be the long plank or the other long plank."
+  var game = Game.endless(7)
+  expect game.handle("push plank") == "That could be the long plank or the other long plank."
 }
 
 test "asking him to hang on, or to quit fiddling, ends nothing" {
-  var shift = Shift(4242)
-  _ = shift.handle(each("hang on", "hang the surfboard back on", "quit fiddling"))
-  expect shift.call.stage == :talking and not shift.has_ended
+  var game = Game.endless(4242)
+  _ = game.handle(each("hang on", "hang the surfboard back on", "quit fiddling"))
+  expect game.call.stage == :talking and not game.has_ended
 }
 
 test "he doesn't take a piece off when he's asked for its screws, or refit one that's put down" {
-  var shift = Shift(4242)
-  _ = shift.handle("remove the screws from the boomerang")
-  expect shift.call.cabinet.floor.is_empty()
-  _ = type_all(edit shift, ["remove the boomerang", "put the boomerang down"])
-  expect shift.call.cabinet.floor == [:handle]
+  var game = Game.endless(4242)
+  _ = game.handle("remove the screws from the boomerang")
+  expect game.call.cabinet.floor.is_empty()
+  _ = type_all(edit game, ["remove the boomerang", "put the boomerang down"])
+  expect game.call.cabinet.floor == [:handle]
 }
 
 test "the left over screw isn't the left side, and the short screw isn't the short plank" {
-  var shift = Shift(4242)
-  expect shift.handle("look at the left over screw").contains("The dark ones?")
-  _ = shift.handle("unscrew the short screw")
-  expect shift.call.patience == 29
+  var game = Game.endless(4242)
+  expect game.handle("look at the left over screw").contains("The dark ones?")
+  _ = game.handle("unscrew the short screw")
+  expect game.call.patience == 29
 }
 
 test "a question gets the same answer with its question mark, and one by itself gets help" {
-  var asked = Shift(77), told = Shift(77)
+  var asked = Game.endless(77), told = Game.endless(77)
   expect asked.handle("look elbow?") == told.handle("look elbow")
   expect asked.call.patience == 29
   expect asked.handle("?") == screen.help
 }
 
 test "a stray number costs no patience and no star" {
-  var shift = Shift(4242)
+  var game = Game.endless(4242)
   for line in ["3", "7", "99"] {
-    expect shift.handle(line) == "To tell him where he went wrong, say \"blame STEP\"."
+    expect game.handle(line) == "To tell him where he went wrong, say \"blame STEP\"."
   }
 
   repair: List<Text> = [
     "remove boomerang", "remove trough", "screw cat", "fit trough", "fit boomerang",
   ]
-  expect type_all(edit shift, repair).ends_with(log_question) and shift.call.patience == 25
-  expect shift.handle("7").contains("3 stars from 1 call.")
+  expect type_all(edit game, repair).ends_with(log_question) and game.call.patience == 25
+  expect game.handle("7").contains("3 stars from 1 call.")
 }
 
 test "no whole number changes anything while he's on the line" (number: Int) {
-  var before = Shift(4242)
+  var before = Game.endless(4242)
   _ = before.handle(each("", "remove boomerang", "blame 7"))
   lines: List<Text> = ["{number}", "{number}{"9".repeat(20)}", "0", "-3", "+3", "007", " 3. ", "3?"]
   for line in lines {
-    var shift = copy before
-    expect shift.handle(line) == blame_hint and shift == before
+    var game = copy before
+    expect game.handle(line) == blame_hint and game == before
   }
 }
 
 test "a number that isn't a step doesn't use up the call log, and none reaches a dead line" {
-  var shift = Shift(4242)
-  _ = type_all(edit shift, printed_repair(4242))
+  var game = Game.endless(4242)
+  _ = type_all(edit game, printed_repair(4242))
   for ending in ["3 stars from 1 call.", "The line is dead."] {
-    for line in ["0", "-1", "17"] { expect shift.handle(line) == "Give a step from 1 to 16." }
-    expect shift.handle("9".repeat(20)) == "That isn't a command. Try \"help\"."
-    expect shift.handle("7").contains(ending)
+    for line in ["0", "-1", "17"] { expect game.handle(line) == "Give a step from 1 to 16." }
+    expect game.handle("9".repeat(20)) == "That isn't a command. Try \"help\"."
+    expect game.handle("7").contains(ending)
   }
 }
 
 test "the help names the four kinds of mistake, and says what the leftover shows" {
-  var shift = Shift(7)
-  expect shift.handle("help")
+  var game = Game.endless(7)
+  expect game.handle("help")
     .words()
     .list()
     .join(" ")
