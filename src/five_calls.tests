@@ -1,6 +1,6 @@
 // Plays shifts of five calls, by typing lines.
-import ./helpers/samples { note_on }
 import ./game { Game }
+import ./helpers/printed { note_on, printed_repair, unwrapped }
 import ./troubles { Trouble }
 
 // Returns the reply to the last of the lines, which have commas between them.
@@ -37,7 +37,7 @@ test "each call announces its row's troubles, in order" {
   expected: List<List<Trouble>> = [[], [:hurry], [:plaster], [:fright], [:hurry, :fright, :checked]]
   row = each(0..5)
   game = at_call(row + 1)
-  (said, _) = game.opening().words().list().join(" ").cut_text(" Try \"look")
+  (said, _) = unwrapped(game.opening()).cut_text(" Try \"look")
   paragraphs = said.split_text(" {game.call.caller.first_name}: ").map(words => Text(words))
   expect paragraphs[2..] == expected[row].map(trouble => Text(trouble.announcement))
   expect game.call.patience == [30, 20, 30, 30, 20][row]
@@ -115,9 +115,7 @@ test "the rank comes however the fifth call ends" {
 
 // Plays the call for this many stars, and returns the last reply.
 fn earn(edit game: Game, stars: Int) -> Text {
-  var lost = copy game
-  repair = lost.handle("hang up").cut_text(" moves:\n").1 else panic("the report has a repair")
-  moves = repair.lines().filter(line => line.starts_with("  ")).join(",")
+  moves = printed_repair(game).join(",")
   blame = "blame {game.call.puzzle.mistake.at + 1}"
   lines: List<Text> = ["hang up", "{blame}, hang up", "{moves}, hang up", "{blame}, {moves}"]
   type_in(edit game, lines[stars])

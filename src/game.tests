@@ -1,8 +1,9 @@
 import random
 import ./design { pick }
+import ./helpers/printed { printed_repair, unwrapped }
+import ./helpers/samples { is_hidden, manual_for, some_work }
 import ./mistakes
 import ./puzzle { Puzzle }
-import ./helpers/samples { is_hidden, manual_for, some_work }
 import ./symptoms
 
 test "only what the caller hears costs patience" {
@@ -16,14 +17,6 @@ test "only what the caller hears costs patience" {
   expect game.call.patience == 29
 }
 
-// Gives up on a call, and reads the repair off the report.
-fn printed_repair(number: u32) -> List<Text> {
-  var game = Game.endless(number)
-  page = game.handle("hang up")
-  (_, some(moves)) = page.cut_text(" moves:\n") else panic("the report has a repair")
-  moves.lines().filter(line => line.starts_with("  ")).map(line => copy line)
-}
-
 fn type_all(edit game: Game, lines: [Text]) -> Text {
   var reply = ""
   for line in lines { reply = game.handle(line) }
@@ -32,7 +25,7 @@ fn type_all(edit game: Game, lines: [Text]) -> Text {
 
 test "the printed repair can be typed in, and with the step it earns three stars" (number: u32) {
   var game = Game.endless(number)
-  expect type_all(edit game, printed_repair(number)).ends_with(log_question)
+  expect type_all(edit game, printed_repair(game)).ends_with(log_question)
   expect game.handle("count") == log_question
   page = game.handle("{game.call.puzzle.mistake.at + 1}")
   expect page.count("[*]") == 3 and page.contains("3 stars from 1 call.")
@@ -41,7 +34,7 @@ test "the printed repair can be typed in, and with the step it earns three stars
 test "a wasted move and a wrong step each lose a star" {
   var game = Game.endless(7)
   kick_board = copy game.call.puzzle.names.piece(:kick_board)
-  _ = type_all(edit game, ["unscrew {kick_board}", "screw {kick_board}"] + printed_repair(7))
+  _ = type_all(edit game, ["unscrew {kick_board}", "screw {kick_board}"] + printed_repair(game))
   page = game.handle("13")
   expect page.contains("[*] Fixed")
     and page.count("[ ]") == 2
@@ -51,7 +44,7 @@ test "a wasted move and a wrong step each lose a star" {
 test "a false accusation loses the star, even if the right step follows" {
   var game = Game.endless(7)
   _ = type_all(edit game, ["blame 13", "blame {game.call.puzzle.mistake.at + 1}"])
-  page = type_all(edit game, printed_repair(7))
+  page = type_all(edit game, printed_repair(game))
   expect page.contains("[ ] Named") and page.count("[*]") == 2
 }
 
@@ -78,7 +71,7 @@ test "the notes start blank, and keep up with what he has said" {
 
 test "quitting at the call log keeps the stars for the repair" {
   var game = Game.endless(7)
-  expect type_all(edit game, printed_repair(7) + ["quit"]).ends_with("2 stars from 1 call.")
+  expect type_all(edit game, printed_repair(game) + ["quit"]).ends_with("2 stars from 1 call.")
 }
 
 // Whether two callers have the same names and saucers, and cabinets that differ only out of sight.
@@ -164,7 +157,7 @@ test "the step in the report is the only one that the call log accepts" {
   var lost = Game.endless(number), fixed = Game.endless(number)
   (_, some(story)) = lost.handle("hang up").cut_text("At step ") else panic("it names a step")
   (reported, _) = story.cut(',')
-  _ = type_all(edit fixed, printed_repair(number))
+  _ = type_all(edit fixed, printed_repair(fixed))
   for step in 1..=fixed.call.cabinet.places.size {
     var logged = copy fixed
     expect logged.handle("{step}").contains("[*] Named") == ("{step}" == reported)
@@ -173,7 +166,7 @@ test "the step in the report is the only one that the call log accepts" {
 
 test "one move too many loses the star" {
   number = u32(each(0..40))
-  var game = Game.endless(number), lines = printed_repair(number)
+  var game = Game.endless(number), lines = printed_repair(game)
   if game.call.puzzle.mistake.slip != :skipped_screw { return }
   at = lines.find_where(line => line.starts_with("  screw ")) else panic("it needs a screw")
   lines.insert(at, "un{lines[at].trim()}")
@@ -254,7 +247,7 @@ test "no whole number changes anything while he's on the line" (number: Int) {
 
 test "a number that isn't a step doesn't use up the call log, and none reaches a dead line" {
   var game = Game.endless(4242)
-  _ = type_all(edit game, printed_repair(4242))
+  _ = type_all(edit game, printed_repair(game))
   for ending in ["3 stars from 1 call.", "The line is dead."] {
     for line in ["0", "-1", "17"] { expect game.handle(line) == "Give a step from 1 to 16." }
     expect game.handle("9".repeat(20)) == "That isn't a command. Try \"help\"."
@@ -264,17 +257,13 @@ test "a number that isn't a step doesn't use up the call log, and none reaches a
 
 test "the help names the four kinds of mistake, and says what the leftover shows" {
   var game = Game.endless(7)
-  expect game.handle("help")
-    .words()
-    .list()
-    .join(" ")
-    .contains(
-      each(
-        "skipped a screw",
-        "put a piece on backwards",
-        "mixed up two pieces",
-        "used a screw that's too short",
-        "The leftover is always the size that the wrong step takes.",
-      )
+  expect unwrapped(game.handle("help")).contains(
+    each(
+      "skipped a screw",
+      "put a piece on backwards",
+      "mixed up two pieces",
+      "used a screw that's too short",
+      "The leftover is always the size that the wrong step takes.",
     )
+  )
 }

@@ -2,11 +2,12 @@
 // is worked out here from the places alone, and not by the code that the caller uses.
 import random
 import ./cabinet { Cabinet }
+import ./game { Game }
+import ./helpers/printed { answer_in, note_on, unwrapped }
+import ./helpers/samples { is_hidden, part_at, some_work }
 import ./names { screw_names }
 import ./parts { Part, Screw, Shape }
-import ./helpers/samples { is_hidden, note_on, part_at, some_work }
 import ./screen
-import ./game { Game }
 
 // A call after a few moves.
 fn each_room() -> Game {
@@ -20,14 +21,8 @@ fn each_room() -> Game {
   game
 }
 
-fn unwrapped(text: Str) -> Text { text.words().list().join(" ") }
-
 // Returns the first thing that he'd say to this line.
-fn ask(take game: Game, line: Str) -> Text {
-  reply = unwrapped(game.handle(line))
-  (said, _) = reply.cut_text(" [patience")
-  said.split_text("{game.call.caller.first_name}: ")[1].trim()
-}
+fn ask(take game: Game, line: Str) -> Text { answer_in(game.handle(line)) }
 
 fn name(game: Game, part: Part) -> Text { game.call.puzzle.names.piece(part) }
 
@@ -147,6 +142,14 @@ test "his complaint names the screw that's in the saucer, and pieces that wobble
 }
 
 fn ask_desk(take game: Game, line: Str) -> Text { game.handle(line) }
+
+test "each of his replies is printed under his own name" {
+  game = each_room()
+  piece = name(game, :kick_board)
+  for verb in ["look", "push", "count", "remove", "fit", "turn", "unscrew", "screw"] {
+    expect ask_desk(game, "{verb} {piece}").starts_with("{game.call.caller.first_name}: ")
+  }
+}
 
 test "he gives each screw its real length" (number: u32) {
   game = Game.endless(number)

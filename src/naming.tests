@@ -1,8 +1,9 @@
 // How a line names its piece, played out in calls where it matters.
 import ./game { Game }
+import ./helpers/printed { unwrapped }
 
 // Returns his reply to a line, as if it hadn't been wrapped.
-fn Game.reply(edit self, line: Str) -> Text { @handle(line).words().list().join(" ") }
+fn Game.reply(edit self, line: Str) -> Text { unwrapped(@handle(line)) }
 
 // Checks that the line gets this hint, and changes nothing at all.
 fn check_hint(game: Game, line: Str, hint: Str) {

@@ -1,7 +1,8 @@
 import random { Rng }
 import ./design { pick }
-import ./helpers/samples { note_on, part_at, some_work }
 import ./game { Game }
+import ./helpers/printed { note_on, unwrapped }
+import ./helpers/samples { part_at, some_work }
 
 fn after(take game: Game, lines: Str) -> Game {
   for line in lines.split(',') { _ = game.handle(line) }
@@ -114,7 +115,7 @@ test "the notes give just the length that he told, for the screw that he was ask
   names = copy game.call.puzzle.names
   for told, size in names.sizes() {
     expect game.handle("notes").count("(") == told
-    said = game.handle("look {names.screw(size)}").replace("\n", " ")
+    said = unwrapped(game.handle("look {names.screw(size)}"))
     length = (between(said, "as long as ", ".") else panic("he measures it")).words().last()
     notes = game.handle("notes").replace("\n", " ")
     expect between(notes, "{names.screw(size)} (", ")") == length
@@ -203,7 +204,7 @@ test "the notes are those that a player would keep on paper" {
   while game.call.stage == :talking {
     (line, piece) = some_request(edit rng, game)
     moves_before = game.call.moves_made
-    said = game.handle(line).words().list().join(" ")
+    said = unwrapped(game.handle(line))
     if game.call.moves_made > moves_before { paper.cross_out(piece, game.call.cabinet) }
     paper.write_down(piece, said)
 

@@ -1,4 +1,5 @@
 import ./cabinet { Cabinet }
+import ./helpers/printed { unwrapped }
 import ./helpers/samples
 
 fn named(call: Call, part: Part) -> Text {
@@ -32,7 +33,7 @@ fn first_fault(call: Call, cabinet: Cabinet) -> Text {
 test "the report tells what he really did, at the step that the manual gives it" {
   var call = Call(u32(each(0..300)))
   call.hang_up()
-  said = page(call).words().list().join(" ")
+  said = unwrapped(page(call))
   expect said.contains("==== {first_fault(call, call.cabinet)} [ ]")
 }
 

@@ -3,17 +3,17 @@ import random
 import ./call { Call }
 import ./callers { remark }
 import ./design { pick }
-import ./helpers/samples { note_on, some_work }
-import ./screen
 import ./game { Game }
+import ./helpers/printed { note_on, paragraphs_in, unwrapped }
+import ./helpers/samples { some_work }
+import ./screen
 import ./troubles { Trouble }
 
 // Returns each paragraph of his reply to the last of the lines, which have commas between them.
 fn say(edit game: Game, lines: Str) -> List<Text> {
   var reply = ""
   for line in lines.split(',') { reply = game.handle(line) }
-  (said, _) = reply.words().list().join(" ").cut_text(" [patience")
-  said.split_text("{game.call.caller.first_name}: ")[1..].map(words => Text(words.trim()))
+  paragraphs_in(reply)
 }
 
 fn patience_and_moves(game: Game) -> (Int, Int) { (game.call.patience, game.call.moves_made) }
@@ -165,7 +165,7 @@ test "the shortest repair turns a piece in one move, so taking it off first miss
 }
 
 test "the help gives both uses" {
-  help = screen.help.words().list().join(" ")
+  help = unwrapped(screen.help)
   expect help.contains("If it's on the cabinet, he takes it off, turns it and fits it back")
   expect help.contains("If it's on the carpet, it stays there")
 }

@@ -11,11 +11,12 @@ import ../manual { Manual }
 import ../mistakes { Mistake }
 import ../names { screw_names }
 import ../parts { Screw }
-import ./manual_reader { read_manual }
-import ./samples { part_at }
 import ../screen
 import ../symptoms
 import ../troubles { Trouble }
+import ./manual_reader { read_manual }
+import ./printed { answer_in, unwrapped }
+import ./samples { part_at }
 
 pub type Verb =
   | complaint  // He says this one without being asked.
@@ -53,8 +54,6 @@ pub type Knowledge {
   greeting: Text,
   clues: List<Clue> = [],
 }
-
-fn unwrapped(text: Str) -> Text { text.words().list().join(" ") }
 
 // Reads the start of a call, and the blank notes.
 pub fn Knowledge.new(opening: Str, notes: Str) -> Knowledge {
@@ -195,11 +194,8 @@ fn Theory.joint(self, screws: [Screw], empty: Int, blind: Int) -> Text {
 // This goes after each answer, so that a forecast can say that he has no more to add.
 const end: Text = "(end)"
 
-// Reads the first paragraph of his reply. Any second one is about his bath, or the like.
 pub fn Knowledge.learn(edit self, question: Question, reply: Str) {
-  (speaker, _) = reply.cut(':')
-  (said, _) = unwrapped(reply).cut_text(" [patience")
-  @take_in(question, said.split_text("{speaker}: ")[1].trim())
+  @take_in(question, answer_in(reply))
 }
 
 fn Knowledge.take_in(edit self, question: Question, answer: Str) {

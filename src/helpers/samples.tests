@@ -6,7 +6,6 @@ import ../manual { Manual, Step }
 import ../names { Names }
 import ../parts { Part }
 import ../puzzle { Puzzle }
-import ../game { Game }
 
 pub const base = 0
 pub const left = 1
@@ -102,11 +101,4 @@ pub fn part_at(cabinet: Cabinet, at: Size) -> Part { cabinet.places[at].part els
 pub fn is_hidden(cabinet: Cabinet, at: Size) -> Bool {
   behind = cabinet.manual.steps[at].behind
   behind.size > 0 and behind.all(cover => cabinet.places[cover].part is not none)
-}
-
-// Returns what the notes say beside a piece's name.
-pub fn note_on(take game: Game, part: Part) -> Text {
-  rows = game.handle("notes").replace("\n{" ".repeat(25)}", " ").lines().map(row => Text(row))
-  label = "  {game.call.puzzle.names.piece(part)}".pad_end(25)
-  rows.filter(row => row.starts_with(label))[0].trim_prefix(label)
 }

@@ -1,10 +1,11 @@
 // A player with no inside knowledge. It reads only what's printed, and types lines. It takes off
 // whatever the caller says is in the way, unless the manual shows a much shorter way in.
+import ../game { Game }
+import ../helpers/manual_reader { read_manual }
+import ../helpers/printed { unwrapped }
 import ../manual { Manual }
 import ../names
-import ../helpers/manual_reader { read_manual }
 import ../screen
-import ../game { Game }
 
 type Suspect { name: Text, at: Size, is_backwards: Bool, is_twin: Bool }
 
@@ -23,7 +24,7 @@ fn MethodicalPlayer.say(edit self, line: Str) -> Text {
   reply = @game.handle(line)
   @transcript += "> {line}\n{reply}\n"
   if reply.contains("The line is dead") { panic("he hung up:\n{@transcript}") }
-  reply.words().list().join(" ")
+  unwrapped(reply)
 }
 
 fn MethodicalPlayer.names_in(self, said: Str) -> List<Text> {
@@ -159,7 +160,7 @@ fn play(number: u32) -> MethodicalPlayer {
   rows = game.handle("notes").lines().filter(line => line.ends_with("?")).map(line => Text(line))
   nicknames = rows.map(row => Text(row.trim_suffix("?").trim()))
   var player = MethodicalPlayer { game, manual, nicknames }
-  player.solve(opening.words().list().join(" "))
+  player.solve(unwrapped(opening))
   player
 }
 
