@@ -1,26 +1,20 @@
 // Plays shifts of five calls, by typing lines.
 import ./game { Game }
 import ./helpers/printed { note_on, printed_repair, unwrapped }
+import ./helpers/typing { type_in }
 import ./troubles { Trouble }
-
-// Returns the reply to the last of the lines, which have commas between them.
-fn type_in(edit game: Game, lines: Str) -> Text {
-  var reply = ""
-  for line in lines.split(',') { reply = game.handle(line) }
-  reply
-}
 
 // Shift 4255 at the start of a call, with the earlier ones hung up.
 fn at_call(position: Int) -> Game {
   var game = Game.shift(4255)
-  for _ in 1..position { _ = type_in(edit game, "hang up, next") }
+  for _ in 1..position { _ = type_in(edit game, ["hang up", "next"]) }
   game
 }
 
 fn headings(number: u32) -> List<Text> {
   var game = Game.shift(number)
   var openings: List<Text> = [game.opening()]
-  for _ in 0..4 { openings.push(type_in(edit game, "hang up, next")) }
+  for _ in 0..4 { openings.push(type_in(edit game, ["hang up", "next"])) }
   openings.map(opening => Text(opening.lines()[0]))
 }
 
@@ -59,8 +53,9 @@ test "the third caller can only push a piece whose screws he can see" {
     """
   expect note_on(game, :corner_brace) == "?"
   expect game.handle("push floppy").contains("Solid")
-  expect type_in(edit game, "remove floppy, push elbow").contains("loose right at its own screws")
-  expect type_in(edit game, "screw elbow, fit floppy").contains(" 24, moves 3]")
+  expect type_in(edit game, ["remove floppy", "push elbow"])
+    .contains("loose right at its own screws")
+  expect type_in(edit game, ["screw elbow", "fit floppy"]).contains(" 24, moves 3]")
   expect game.handle("4")
     .ends_with("3 stars from 3 calls. Type \"next\" for another call, or \"quit\".")
 }
@@ -68,15 +63,17 @@ test "the third caller can only push a piece whose screws he can see" {
 test "the fourth caller will only push a piece that's on the carpet" {
   var game = at_call(4)
   expect game.handle("push Gerald").contains(": I told you, I'm not pushing it.\n")
-  expect type_in(edit game, "look screw, notes")
+  expect type_in(edit game, ["look screw", "notes"])
     .ends_with("\nHe calls the screws greasy, pointy, posh (paperclip). The leftover was posh.")
-  expect type_in(edit game, "remove Gerald, push Gerald").contains("along the carpet")
+  expect type_in(edit game, ["remove Gerald", "push Gerald"]).contains("along the carpet")
   expect game.handle("push paving slab").contains(": I told you, I'm not pushing it.\n")
   expect game.call.patience == 25 and game.call.moves_made == 1
 }
 
-const fifth_repair =
-  "remove boomerang, remove trough, unscrew surfboard, screw surfboard, fit trough, fit boomerang"
+const fifth_repair: List<Text> = [
+  "remove boomerang", "remove trough", "unscrew surfboard", "screw surfboard", "fit trough",
+  "fit boomerang",
+]
 
 test "the fifth call's report is followed by a rank, and not a tally" {
   var game = at_call(5)
@@ -95,7 +92,7 @@ test "the fifth call's report is followed by a rank, and not a tally" {
 
 test "quitting earns no rank, even at the fifth call's log" {
   var logging = at_call(5), talking = at_call(5)
-  expect type_in(edit logging, "{fifth_repair}, quit")
+  expect type_in(edit logging, fifth_repair + ["quit"])
     == "You take off the headset. 2 stars from 5 calls."
   expect talking.handle("quit") == "You take off the headset. 0 stars from 4 calls."
   expect logging.has_ended and talking.has_ended
@@ -103,10 +100,10 @@ test "quitting earns no rank, even at the fifth call's log" {
 
 test "the rank comes however the fifth call ends" {
   (lines, earned) = each(
-    ("{fifth_repair}, 2", 3),
-    ("{fifth_repair}, 1", 2),
-    ("{fifth_repair}, hang up", 2),
-    (List.filled(20, "count").join(","), 0),
+    (fifth_repair + ["2"], 3),
+    (fifth_repair + ["1"], 2),
+    (fifth_repair + ["hang up"], 2),
+    (List.filled(20, Text("count")), 0),
   )
   var game = at_call(5)
   expect type_in(edit game, lines).ends_with("\n{earned} stars out of 15. Moved to the warehouse.")
@@ -115,10 +112,10 @@ test "the rank comes however the fifth call ends" {
 
 // Plays the call for this many stars, and returns the last reply.
 fn earn(edit game: Game, stars: Int) -> Text {
-  moves = printed_repair(game).join(",")
+  moves = printed_repair(game)
   blame = "blame {game.call.puzzle.mistake.at + 1}"
-  lines: List<Text> = ["hang up", "{blame}, hang up", "{moves}, hang up", "{blame}, {moves}"]
-  type_in(edit game, lines[stars])
+  ways: List<List<Text>> = [["hang up"], [blame, "hang up"], moves + ["hang up"], [blame] + moves]
+  type_in(edit game, ways[stars])
 }
 
 test "the stars of all five calls decide the rank" {

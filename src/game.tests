@@ -2,6 +2,7 @@ import random
 import ./design { pick }
 import ./helpers/printed { printed_repair, unwrapped }
 import ./helpers/samples { is_hidden, manual_for, some_work }
+import ./helpers/typing { type_in }
 import ./mistakes
 import ./puzzle { Puzzle }
 import ./symptoms
@@ -17,15 +18,9 @@ test "only what the caller hears costs patience" {
   expect game.call.patience == 29
 }
 
-fn type_all(edit game: Game, lines: [Text]) -> Text {
-  var reply = ""
-  for line in lines { reply = game.handle(line) }
-  reply
-}
-
 test "the printed repair can be typed in, and with the step it earns three stars" (number: u32) {
   var game = Game.endless(number)
-  expect type_all(edit game, printed_repair(game)).ends_with(log_question)
+  expect type_in(edit game, printed_repair(game)).ends_with(log_question)
   expect game.handle("count") == log_question
   page = game.handle("{game.call.puzzle.mistake.at + 1}")
   expect page.count("[*]") == 3 and page.contains("3 stars from 1 call.")
@@ -34,7 +29,7 @@ test "the printed repair can be typed in, and with the step it earns three stars
 test "a wasted move and a wrong step each lose a star" {
   var game = Game.endless(7)
   kick_board = copy game.call.puzzle.names.piece(:kick_board)
-  _ = type_all(edit game, ["unscrew {kick_board}", "screw {kick_board}"] + printed_repair(game))
+  _ = type_in(edit game, ["unscrew {kick_board}", "screw {kick_board}"] + printed_repair(game))
   page = game.handle("13")
   expect page.contains("[*] Fixed")
     and page.count("[ ]") == 2
@@ -43,18 +38,18 @@ test "a wasted move and a wrong step each lose a star" {
 
 test "a false accusation loses the star, even if the right step follows" {
   var game = Game.endless(7)
-  _ = type_all(edit game, ["blame 13", "blame {game.call.puzzle.mistake.at + 1}"])
-  page = type_all(edit game, printed_repair(game))
+  _ = type_in(edit game, ["blame 13", "blame {game.call.puzzle.mistake.at + 1}"])
+  page = type_in(edit game, printed_repair(game))
   expect page.contains("[ ] Named") and page.count("[*]") == 2
 }
 
 test "an endless game goes from call to call, and scores each once" {
   var game = Game.endless(u32.max_value())
   expect game.handle("next").contains("isn't over")
-  _ = type_all(edit game, ["blame {game.call.puzzle.mistake.at + 1}", "hang up", "hang up"])
+  _ = type_in(edit game, ["blame {game.call.puzzle.mistake.at + 1}", "hang up", "hang up"])
   expect game.handle("count").starts_with("The line is dead.")
   expect game.handle("next").starts_with("==== Call 0 ====")
-  expect type_all(edit game, List.filled(30, "count")).contains("Call 0 is over")
+  expect type_in(edit game, List.filled(30, "count")).contains("Call 0 is over")
   expect game.handle("quit") == "You take off the headset. 1 star from 2 calls."
   expect game.has_ended
 }
@@ -63,15 +58,15 @@ test "the notes start blank, and keep up with what he has said" {
   var game = Game.endless(7)
   expect game.handle("notes").count(" ?\n") == 14
   name = copy game.call.puzzle.names.piece(:kick_board)
-  asked = type_all(edit game, ["look {name}", "push {name}", "notes"])
+  asked = type_in(edit game, ["look {name}", "push {name}", "notes"])
   expect asked.contains("solid; wooden bar; along the front") and asked.count(" ?\n") == 13
-  moved = type_all(edit game, ["remove {name}", "turn {name}", "notes"])
+  moved = type_in(edit game, ["remove {name}", "turn {name}", "notes"])
   expect moved.contains("OFF; wooden bar; rough side showing") and not moved.contains("solid")
 }
 
 test "quitting at the call log keeps the stars for the repair" {
   var game = Game.endless(7)
-  expect type_all(edit game, printed_repair(game) + ["quit"]).ends_with("2 stars from 1 call.")
+  expect type_in(edit game, printed_repair(game) + ["quit"]).ends_with("2 stars from 1 call.")
 }
 
 // Whether two callers have the same names and saucers, and cabinets that differ only out of sight.
@@ -157,7 +152,7 @@ test "the step in the report is the only one that the call log accepts" {
   var lost = Game.endless(number), fixed = Game.endless(number)
   (_, some(story)) = lost.handle("hang up").cut_text("At step ") else panic("it names a step")
   (reported, _) = story.cut(',')
-  _ = type_all(edit fixed, printed_repair(fixed))
+  _ = type_in(edit fixed, printed_repair(fixed))
   for step in 1..=fixed.call.cabinet.places.size {
     var logged = copy fixed
     expect logged.handle("{step}").contains("[*] Named") == ("{step}" == reported)
@@ -170,14 +165,14 @@ test "one move too many loses the star" {
   if game.call.puzzle.mistake.slip != :skipped_screw { return }
   at = lines.find_where(line => line.starts_with("  screw ")) else panic("it needs a screw")
   lines.insert(at, "un{lines[at].trim()}")
-  page = type_all(edit game, lines + ["hang up"])
+  page = type_in(edit game, lines + ["hang up"])
   expect page.contains("[*] Fixed") and page.contains("[ ] Found the shortest")
 }
 
 test "a cabinet that's back together but still wrong earns nothing" {
   var game = Game.endless(7)
   kick_board = copy game.call.puzzle.names.piece(:kick_board)
-  reply = type_all(edit game, ["count", "remove {kick_board}", "fit {kick_board}"])
+  reply = type_in(edit game, ["count", "remove {kick_board}", "fit {kick_board}"])
   expect reply.ends_with("[patience {"#".repeat(27)}... 27, moves 2]")
   page = game.handle("hang up")
   expect page.count("[ ]") == 3 and page.contains("0 stars from 1 call.")
@@ -186,7 +181,7 @@ test "a cabinet that's back together but still wrong earns nothing" {
 test "quitting during a repair leaves the call unscored" {
   var game = Game.endless(7)
   lines: List<Text> = ["blame {game.call.puzzle.mistake.at + 1}", "quit"]
-  expect type_all(edit game, lines).ends_with("0 stars from 0 calls.")
+  expect type_in(edit game, lines).ends_with("0 stars from 0 calls.")
 }
 
 test "a name that's unclear doesn't give away the manual's" {
@@ -204,7 +199,7 @@ test "he doesn't take a piece off when he's asked for its screws, or refit one t
   var game = Game.endless(4242)
   _ = game.handle("remove the screws from the boomerang")
   expect game.call.cabinet.floor.is_empty()
-  _ = type_all(edit game, ["remove the boomerang", "put the boomerang down"])
+  _ = type_in(edit game, ["remove the boomerang", "put the boomerang down"])
   expect game.call.cabinet.floor == [:handle]
 }
 
@@ -231,7 +226,7 @@ test "a stray number costs no patience and no star" {
   repair: List<Text> = [
     "remove boomerang", "remove trough", "screw cat", "fit trough", "fit boomerang",
   ]
-  expect type_all(edit game, repair).ends_with(log_question) and game.call.patience == 25
+  expect type_in(edit game, repair).ends_with(log_question) and game.call.patience == 25
   expect game.handle("7").contains("3 stars from 1 call.")
 }
 
@@ -247,7 +242,7 @@ test "no whole number changes anything while he's on the line" (number: Int) {
 
 test "a number that isn't a step doesn't use up the call log, and none reaches a dead line" {
   var game = Game.endless(4242)
-  _ = type_all(edit game, printed_repair(game))
+  _ = type_in(edit game, printed_repair(game))
   for ending in ["3 stars from 1 call.", "The line is dead."] {
     for line in ["0", "-1", "17"] { expect game.handle(line) == "Give a step from 1 to 16." }
     expect game.handle("9".repeat(20)) == "That isn't a command. Try \"help\"."

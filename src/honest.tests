@@ -5,6 +5,7 @@ import ./cabinet { Cabinet }
 import ./game { Game }
 import ./helpers/printed { answer_in, note_on, unwrapped }
 import ./helpers/samples { is_hidden, part_at, some_work }
+import ./helpers/typing { after, reply_to, type_in }
 import ./names { screw_names }
 import ./parts { Part, Screw, Shape }
 import ./screen
@@ -20,9 +21,6 @@ fn each_room() -> Game {
 
   game
 }
-
-// Returns the first thing that he'd say to this line.
-fn ask(take game: Game, line: Str) -> Text { answer_in(game.handle(line)) }
 
 fn name(game: Game, part: Part) -> Text { game.call.puzzle.names.piece(part) }
 
@@ -132,8 +130,9 @@ test "his complaint names the screw that's in the saucer, and pieces that wobble
   (_, some(rest)) = unwrapped(screen.opening(game.call)).cut_text("Hello?") else panic("he speaks")
   (said, _) = rest.cut_text("Try \"look")
   expect names.sizes().filter(size => said.contains(names.screw(size))) == cabinet.saucer
-  expect ask_desk(game, "notes").ends_with("The leftover was {names.screw(cabinet.saucer[0])}.")
-  expect ask(game, "look screw") == ask(game, "look {names.screw(cabinet.saucer[0])}")
+  expect reply_to(game, "notes").ends_with("The leftover was {names.screw(cabinet.saucer[0])}.")
+  expect answer_in(reply_to(game, "look screw"))
+    == answer_in(reply_to(game, "look {names.screw(cabinet.saucer[0])}"))
 
   expect pieces_in(game, said) == Set.of(game.call.puzzle.wobbles)
   for part in pieces_in(game, said) {
@@ -141,13 +140,11 @@ test "his complaint names the screw that's in the saucer, and pieces that wobble
   }
 }
 
-fn ask_desk(take game: Game, line: Str) -> Text { game.handle(line) }
-
 test "each of his replies is printed under his own name" {
   game = each_room()
   piece = name(game, :kick_board)
   for verb in ["look", "push", "count", "remove", "fit", "turn", "unscrew", "screw"] {
-    expect ask_desk(game, "{verb} {piece}").starts_with("{game.call.caller.first_name}: ")
+    expect reply_to(game, "{verb} {piece}").starts_with("{game.call.caller.first_name}: ")
   }
 }
 
@@ -156,7 +153,8 @@ test "he gives each screw its real length" (number: u32) {
   for size in game.call.puzzle.names.sizes() {
     called = game.call.puzzle.names.screw(size)
     length = length_of(size.millimeters) else panic("it's a new size")
-    expect ask(game, "look {called}") == "The {called} ones? They're about as long as {length}."
+    expect answer_in(reply_to(game, "look {called}"))
+      == "The {called} ones? They're about as long as {length}."
   }
 }
 
@@ -165,7 +163,7 @@ test "he describes each piece as it is, where it is" {
   cabinet = game.call.cabinet
   for own in cabinet.manual.steps {
     part = own.part
-    said = ask(game, "look {name(game, part)}")
+    said = answer_in(reply_to(game, "look {name(game, part)}"))
     at = place_of(cabinet, part)
     check_says(said, Shape.all.map(shape => (description(shape), shape == part.shape)))
     for mark in parts.Mark.all {
@@ -188,7 +186,7 @@ test "he feels each wobble that's there, and no other" {
   game = each_room()
   cabinet = game.call.cabinet
   for part in game.call.puzzle.names.parts() {
-    said = ask(game, "push {name(game, part)}")
+    said = answer_in(reply_to(game, "push {name(game, part)}"))
     at = place_of(cabinet, part) else {
       expect said.contains("along the carpet")
       continue
@@ -206,7 +204,7 @@ test "he counts the screws, empty holes and blind holes of each piece that he ca
   game = each_room()
   cabinet = game.call.cabinet
   for part in game.call.puzzle.names.parts() {
-    said = ask(game, "count {name(game, part)}")
+    said = answer_in(reply_to(game, "count {name(game, part)}"))
     match place_of(cabinet, part) {
       none =>
         expect said.starts_with("It's got {holes_of(cabinet, part)} holes, and nothing in them.")
@@ -224,7 +222,7 @@ test "he counts the screws in view, and those in the saucer" {
     if not is_hidden(cabinet, at) { in_view.extend(place.screws) }
   }
 
-  said = ask(game, "count")
+  said = answer_in(reply_to(game, "count"))
   (seen, some(saucer)) = said.cut_text("In the saucer") else panic("he has a saucer")
   expect screws_in(game, seen) == sizes_of(in_view)
   expect screws_in(game, saucer) == sizes_of(cabinet.saucer)
@@ -233,29 +231,27 @@ test "he counts the screws in view, and those in the saucer" {
 test "a piece that has been turned isn't said to be as it came off" {
   var game = Game.endless(7)
   piece = name(game, :kick_board)
-  for verb in ["remove", "turn"] { _ = game.handle("{verb} {piece}") }
-  check_says(ask(game, "look {piece}"), [("rough side", true), ("as it came off", false)])
-}
-
-fn after(take game: Game, line: Str) -> Game {
-  _ = game.handle(line)
-  game
+  _ = type_in(edit game, ["remove {piece}", "turn {piece}"])
+  check_says(answer_in(reply_to(game, "look {piece}")), [
+    ("rough side", true),
+    ("as it came off", false),
+  ])
 }
 
 // Expects that he refuses the line in these words, and that nothing moves.
 fn check_refuses(game: Game, line: Str, words: Str) {
-  check_says(ask(game, line), [(words, true)])
-  next = after(game, line).call
+  check_says(answer_in(reply_to(game, line)), [(words, true)])
+  next = after(game, [line]).call
   expect next.cabinet == game.call.cabinet and next.moves_made == game.call.moves_made
 }
 
 // Expects that he makes the move, and is honest about whether that has finished the job.
 fn check_obeys(game: Game, line: Str) -> Game {
-  next = after(game, line)
+  next = after(game, [line])
   cabinet = next.call.cabinet
   expect next.call.moves_made == game.call.moves_made + 1
 
-  said = unwrapped(ask_desk(game, line))
+  said = unwrapped(reply_to(game, line))
   is_fixed = cabinet.floor.is_empty() and cabinet.saucer.is_empty()
   check_says(said, [("wobbl", is_fixed)])
   if said.cut_text("every piece on") is (_, some(rest)) {
@@ -270,7 +266,7 @@ test "he takes off just the pieces that are free, and names what's really in the
   cabinet = game.call.cabinet
   for at, place in cabinet.places {
     line = "remove {name(game, place.part else continue)}"
-    said = ask(game, line)
+    said = answer_in(reply_to(game, line))
     var holders = Set<Part>()
     for other, step in cabinet.manual.steps {
       if step.fixed_to.has(at) and cabinet.places[other].part is some(holder) {
@@ -300,7 +296,7 @@ test "he works on just the screws that he can reach, and says what happened" {
     if is_hidden(cabinet, at) {
       for line in [unscrew, screw] {
         check_refuses(game, line, "can't get the screwdriver in")
-        check_names_a_cover(game, ask(game, line), at)
+        check_names_a_cover(game, answer_in(reply_to(game, line)), at)
       }
 
       continue
@@ -310,15 +306,15 @@ test "he works on just the screws that he can reach, and says what happened" {
       check_refuses(game, unscrew, "There aren't any screws in it")
     } else {
       expect check_obeys(game, unscrew).call.cabinet.places[at].screws.is_empty()
-      expect screws_in(game, ask(game, unscrew)) == sizes_of(place.screws)
+      expect screws_in(game, answer_in(reply_to(game, unscrew))) == sizes_of(place.screws)
     }
 
-    if not ask(game, "count {name(game, part)}").contains("empty hole") {
+    if not answer_in(reply_to(game, "count {name(game, part)}")).contains("empty hole") {
       check_refuses(game, screw, "Every hole that lines up is full")
     } else if not cabinet.saucer.has(cabinet.manual.steps[at].screw) {
       check_refuses(game, screw, "nothing in the saucer is the right size")
     } else {
-      check_open_joint(check_obeys(game, screw), ask(game, screw), at)
+      check_open_joint(check_obeys(game, screw), answer_in(reply_to(game, screw)), at)
     }
   }
 }
@@ -329,17 +325,17 @@ test "he turns a piece that's on just if he could take it off, and says how it i
   for at, place in cabinet.places {
     part = place.part else continue
     (turn, remove) = ("turn {name(game, part)}", "remove {name(game, part)}")
-    if after(game, remove).call.cabinet.places[at].part is not none {
-      check_refuses(game, turn, ask(game, remove))
-      expect ask_desk(game, turn) == ask_desk(game, remove)
+    if after(game, [remove]).call.cabinet.places[at].part is not none {
+      check_refuses(game, turn, answer_in(reply_to(game, remove)))
+      expect reply_to(game, turn) == reply_to(game, remove)
       continue
     }
 
     turned = check_obeys(game, turn)
     expect turned.call.cabinet.places[at].part == part
     expect turned.call.cabinet.backwards.has(part) != cabinet.backwards.has(part)
-    check_finish(ask(game, turn), turned.call.cabinet, part)
-    check_open_joint(turned, ask(game, turn), at)
+    check_finish(answer_in(reply_to(game, turn)), turned.call.cabinet, part)
+    check_open_joint(turned, answer_in(reply_to(game, turn)), at)
   }
 }
 
@@ -358,7 +354,7 @@ test "he turns a piece that's off, and fits just those that are off, where they 
     }
 
     turned = check_obeys(game, "turn {piece}")
-    check_finish(ask(game, "turn {piece}"), turned.call.cabinet, part)
+    check_finish(answer_in(reply_to(game, "turn {piece}")), turned.call.cabinet, part)
 
     for at, step in cabinet.manual.steps {
       line = "fit {piece} at {at + 1}"
@@ -366,16 +362,16 @@ test "he turns a piece that's off, and fits just those that are off, where they 
         check_refuses(game, line, "It doesn't go there")
       } else if cabinet.places[at].part is some(other) {
         check_refuses(game, line, "There's no room")
-        expect pieces_in(game, ask(game, line)) == Set.of([other])
+        expect pieces_in(game, answer_in(reply_to(game, line))) == Set.of([other])
       } else if step.fixed_to.any(under => cabinet.places[under].part is none) {
         check_refuses(game, line, "Something else has to go on first")
       } else if is_hidden(cabinet, at) {
         check_refuses(game, line, "can't get the screwdriver in")
-        check_names_a_cover(game, ask(game, line), at)
+        check_names_a_cover(game, answer_in(reply_to(game, line)), at)
       } else {
         fitted = check_obeys(game, line)
         expect fitted.call.cabinet.places[at].part == part
-        check_open_joint(fitted, ask(game, line), at)
+        check_open_joint(fitted, answer_in(reply_to(game, line)), at)
       }
     }
   }
@@ -415,7 +411,7 @@ test "the notes have just what he has said, and forget a push that a move could 
     at = place_of(cabinet, part)
     expect note_before_count(game, part) == if at is none { "OFF" } else { "?" }
 
-    looked = after(game, "look {name(game, part)}")
+    looked = after(game, ["look {name(game, part)}"])
     position = if at is some(place) { cabinet.manual.steps[place].part.position } else { "OFF" }
     note = note_on(looked, part)
     check_says(note, [(own.looks(), true), (position, true)])
@@ -423,11 +419,11 @@ test "the notes have just what he has said, and forget a push that a move could 
       == cabinet.backwards.has(part)
 
     place = at else continue
-    pushed = after(game, "push {name(game, part)}")
+    pushed = after(game, ["push {name(game, part)}"])
     expect note_before_count(pushed, part) == true_push(cabinet, place)
 
     var rng = random.new(place)
-    moved = after(pushed, some_work(edit rng, cabinet, game.call.puzzle.names))
+    moved = after(pushed, [some_work(edit rng, cabinet, game.call.puzzle.names)])
     now = moved.call.cabinet
     is_dropped = has_changed(cabinet, now, place)
       or (not is_loose(cabinet, place) and has_changed_below(cabinet, now, place))
@@ -438,8 +434,8 @@ test "the notes have just what he has said, and forget a push that a move could 
 
 test "he can't measure a 30 mm screw when the box has none" {
   game = Game.endless(2)
-  expect ask_desk(game, "manual").contains(" 0 x 30 mm")
-  expect not ask_desk(game, "look twirly").contains("paperclip")
+  expect reply_to(game, "manual").contains(" 0 x 30 mm")
+  expect not reply_to(game, "look twirly").contains("paperclip")
 }
 
 test "he talks of just the kinds of screw that he has" {
@@ -450,13 +446,13 @@ test "he talks of just the kinds of screw that he has" {
 
   var known = Set<Text>(), measured = Set<Text>()
   for called in screw_names {
-    (_, some(rest)) = ask_desk(game, "look {called}").cut_text("as long as ") else continue
+    (_, some(rest)) = reply_to(game, "look {called}").cut_text("as long as ") else continue
     known.add(called)
     measured.add(rest.cut('.').0)
   }
 
   expect measured == lengths and known.size == lengths.size
   for line in ["notes", "count"] {
-    check_says(ask_desk(game, line), screw_names.map(called => (called[..], known.has(called))))
+    check_says(reply_to(game, line), screw_names.map(called => (called[..], known.has(called))))
   }
 }

@@ -3,11 +3,7 @@ import ./design { pick }
 import ./game { Game }
 import ./helpers/printed { note_on, unwrapped }
 import ./helpers/samples { part_at, some_work }
-
-fn after(take game: Game, lines: Str) -> Game {
-  for line in lines.split(',') { _ = game.handle(line) }
-  game
-}
+import ./helpers/typing { after }
 
 // Returns the note on the one piece whose name has these words.
 fn note(game: Game, words: Str) -> Text {
@@ -18,17 +14,19 @@ fn note(game: Game, words: Str) -> Text {
 }
 
 test "the notes follow the slack joint through a repair" {
-  game = after(Game.endless(4242), "push cat, push sword, push trough, count cat, remove boomerang")
+  game = after(Game.endless(4242), [
+    "push cat", "push sword", "push trough", "count cat", "remove boomerang",
+  ])
   expect note(game, "cat") == "LOOSE at its own screws"
   expect note(game, "sword") == "solid"
   expect note(game, "trough") == "sways with something else"
   expect note(game, "boomerang") == "OFF"
 
-  opened = after(game, "remove trough, count cat")
+  opened = after(game, ["remove trough", "count cat"])
   expect note(opened, "trough") == "OFF"
   expect note(opened, "cat") == "LOOSE at its own screws; counted 1 dark, 1 empty hole"
 
-  var closed = after(opened, "screw cat, fit trough")
+  var closed = after(opened, ["screw cat", "fit trough"])
   expect closed.handle("count cat").contains("I can't see its screws.")
   expect note(closed, "cat") == "counted 2 dark"
   expect note(closed, "trough") == "counted 3 dark"
@@ -36,42 +34,42 @@ test "the notes follow the slack joint through a repair" {
 }
 
 test "a move drops the pushes of its piece and of what's fixed to it" {
-  game = after(Game.endless(4242), "push Gerald, push plank, remove wand")
+  game = after(Game.endless(4242), ["push Gerald", "push plank", "remove wand"])
   expect note(game, "Gerald") == "solid" and note(game, "short plank") == "solid"
 
-  unscrewed = after(game, "unscrew floppy")
+  unscrewed = after(game, ["unscrew floppy"])
   expect note(unscrewed, "Gerald") == "solid"
   expect note(unscrewed, "short plank") == "?" and note(unscrewed, "floppy") == "?"
-  expect note(after(unscrewed, "screw floppy"), "short plank") == "?"
+  expect note(after(unscrewed, ["screw floppy"]), "short plank") == "?"
 }
 
 test "a piece stays loose in the notes when the one that it's fixed to is worked on" {
-  game = after(Game.endless(67), "push bathtub, push elbow, count bathtub")
+  game = after(Game.endless(67), ["push bathtub", "push elbow", "count bathtub"])
   expect note(game, "bathtub") == "LOOSE at its own screws; counted 1 greasy, 2 shiny"
 
-  unscrewed = after(game, "unscrew bathtub")
+  unscrewed = after(game, ["unscrew bathtub"])
   expect note(unscrewed, "bathtub") == "?"
   expect note(unscrewed, "elbow") == "LOOSE at its own screws"
 }
 
 test "a count is a piece's last fact, whenever it was asked" {
-  expect note(after(Game.endless(7), "count coffin, look coffin, push coffin"), "coffin")
+  expect note(after(Game.endless(7), ["count coffin", "look coffin", "push coffin"]), "coffin")
     == "LOOSE at its own screws; open box; sliding in and out at the front; rough side showing; "
       + "counted 2 brassy, 1 hole that lines up with nothing"
 }
 
 test "a piece with no screws is counted on the cabinet, but not on the carpet" {
-  game = after(Game.endless(4242), "remove wand, count wand, unscrew floppy, count floppy")
+  game = after(Game.endless(4242), ["remove wand", "count wand", "unscrew floppy", "count floppy"])
   expect note(game, "floppy") == "counted no screws, 2 empty holes"
   expect note(game, "wand") == "OFF"
 }
 
 test "a twin's notes stay with it in the other's place" {
-  opened = after(Game.endless(4242), "remove boomerang, remove trough, push cat, count cat")
-  swapped = after(opened, "remove cat, remove sword, turn sword, fit sword at 7")
+  opened = after(Game.endless(4242), ["remove boomerang", "remove trough", "push cat", "count cat"])
+  swapped = after(opened, ["remove cat", "remove sword", "turn sword", "fit sword at 7"])
   expect note(swapped, "cat") == "OFF"
   expect note(swapped, "sword") == "counted 1 dark, 2 holes that line up with nothing"
-  expect note(after(swapped, "unscrew sword, count sword"), "sword")
+  expect note(after(swapped, ["unscrew sword", "count sword"]), "sword")
     == "counted no screws, 1 empty hole, 2 holes that line up with nothing"
 }
 
@@ -101,12 +99,12 @@ test "a whole count that's too long for the screen is wrapped" {
 }
 
 test "a screw's length stays in the notes for the rest of the call, and wraps" {
-  var game = after(Game.endless(4257), "look twirly, look dark, remove floppy")
+  var game = after(Game.endless(4257), ["look twirly", "look dark", "remove floppy"])
   expect game.handle("notes").ends_with(
     "\nHe calls the screws dark (fingernail), greasy, twirly (thumb). The leftover\nwas dark."
   )
 
-  game = after(game, "hang up, next")
+  game = after(game, ["hang up", "next"])
   expect not game.handle("notes").contains("(")
 }
 

@@ -4,17 +4,11 @@ import ./call { Call }
 import ./callers { remark }
 import ./design { pick }
 import ./game { Game }
-import ./helpers/printed { note_on, paragraphs_in, unwrapped }
+import ./helpers/printed { answer_in, note_on, paragraphs_in, unwrapped }
 import ./helpers/samples { some_work }
+import ./helpers/typing { after, type_in }
 import ./screen
 import ./troubles { Trouble }
-
-// Returns each paragraph of his reply to the last of the lines, which have commas between them.
-fn say(edit game: Game, lines: Str) -> List<Text> {
-  var reply = ""
-  for line in lines.split(',') { reply = game.handle(line) }
-  paragraphs_in(reply)
-}
 
 fn patience_and_moves(game: Game) -> (Int, Int) { (game.call.patience, game.call.moves_made) }
 
@@ -23,10 +17,10 @@ const gerald_turned: Text = "Off, round and back on. The rough side is showing. 
 
 test "he turns a piece in one move, and a second turn puts it back" {
   var game = Game.endless(4258)
-  expect say(edit game, "turn Gerald") == [gerald_turned]
+  expect paragraphs_in(game.handle("turn Gerald")) == [gerald_turned]
   expect patience_and_moves(game) == (29, 1)
-  expect say(edit game, "push Gerald")[0].contains("loose right at its own screws")
-  expect say(edit game, "flip Gerald") == [
+  expect answer_in(game.handle("push Gerald")).contains("loose right at its own screws")
+  expect paragraphs_in(game.handle("flip Gerald")) == [
     "Off, round and back on. The smooth side is showing. It's got 2 pointy ones in it.",
     "So that's every piece on, and I've still got 1 posh one in the saucer.",
   ]
@@ -35,7 +29,7 @@ test "he turns a piece in one move, and a second turn puts it back" {
 
 test "the notes lose its push and the whole count, and gain its count" {
   var game = Game.endless(4258)
-  _ = say(edit game, "push poking, look Gerald, push Gerald, count, turn Gerald")
+  _ = type_in(edit game, ["push poking", "look Gerald", "push Gerald", "count", "turn Gerald"])
   expect note_on(game, :cornice)
     == "wooden bar; perched right at the very peak; rough side showing; "
       + "counted 1 pointy, 1 hole that lines up with nothing"
@@ -45,8 +39,9 @@ test "the notes lose its push and the whole count, and gain its count" {
 
 test "he won't turn a piece that's held or covered" {
   var game = Game.endless(4258)
-  expect say(edit game, "turn paving slab") == ["It won't come. Gerald is holding it in place."]
-  expect say(edit game, "turn bent thing")
+  expect paragraphs_in(game.handle("turn paving slab"))
+    == ["It won't come. Gerald is holding it in place."]
+  expect paragraphs_in(game.handle("turn bent thing"))
     == ["I can't get the screwdriver in. The floppy bit is in the way."]
   expect patience_and_moves(game) == (28, 0)
   expect game.call.puzzle.names.parts().all(part => note_on(game, part) == "?")
@@ -54,45 +49,46 @@ test "he won't turn a piece that's held or covered" {
 
 test "a piece that's turned on the carpet stays there" {
   var game = Game.endless(4258)
-  expect say(edit game, "remove Gerald, turn Gerald")
+  expect paragraphs_in(type_in(edit game, ["remove Gerald", "turn Gerald"]))
     == ["Turned. The rough side is showing. Rustic, I call it."]
   expect game.call.cabinet.floor == [:cornice] and patience_and_moves(game) == (28, 2)
 }
 
 test "a piece that was unscrewed is screwed down again" {
   var game = Game.endless(4258)
-  expect say(edit game, "unscrew poking, turn poking")[0]
+  expect answer_in(type_in(edit game, ["unscrew poking", "turn poking"]))
     .ends_with("It's got 3 greasy ones in it. And 1 hole that lines up with nothing.")
   expect patience_and_moves(game) == (28, 2)
-  expect say(edit game, "count")[0]
+  expect answer_in(game.handle("count"))
     .ends_with("In the saucer, I've got 1 greasy one and 1 posh one.")
   expect patience_and_moves(game) == (27, 2)
 }
 
 test "a hole stays empty if the saucer has no screw for it" {
   var game = Game.endless(4261)
-  expect say(edit game, "turn boomerang")[0]
+  expect answer_in(game.handle("turn boomerang"))
     == "Off, round and back on. The writing on it is upside down. Foreign, I suppose. "
       + "It's got 1 dark one in it. And 1 hole that lines up with nothing."
-  expect say(edit game, "turn boomerang")[0]
+  expect answer_in(game.handle("turn boomerang"))
     == "Off, round and back on. The writing on it is the right way up. "
       + "It's got 1 dark one in it. And 1 empty hole, for ventilation I assume."
 }
 
 test "a twin goes back in the place that it was in, though that's the other's" {
   var game = Game.endless(4246)
-  expect say(edit game, "remove sail, turn tea tray")[0]
+  expect answer_in(type_in(edit game, ["remove sail", "turn tea tray"]))
     .ends_with("It's got 1 pointy one in it. And 1 hole that lines up with nothing.")
-  [seen] = say(edit game, "look tea tray")[..] else panic("he has no remark to make")
+  [seen] = paragraphs_in(game.handle("look tea tray"))[..] else panic("he has no remark to make")
   expect seen.contains("at belt height") and seen.contains("The rough side is showing.")
   expect patience_and_moves(game) == (27, 2)
 }
 
 test "he turns a piece in a hurry, and after a fright" {
   var game = Game.shift(4255)
-  _ = say(edit game, "hang up, next, turn cricket stump")
+  _ = type_in(edit game, ["hang up", "next", "turn cricket stump"])
   expect patience_and_moves(game) == (19, 1)
-  expect say(edit game, "hang up, next, hang up, next, turn Gerald") == [gerald_turned]
+  expect paragraphs_in(type_in(edit game, ["hang up", "next", "hang up", "next", "turn Gerald"]))
+    == [gerald_turned]
 }
 
 test "no trouble stops him" {
@@ -108,8 +104,8 @@ test "each word for it does the same" {
 
 test "his mood comes after any remark on the job" {
   var game = Game.endless(4258)
-  _ = say(edit game, "{"count, ".repeat(8)}turn Gerald")
-  expect say(edit game, "turn Gerald")[1..] == [
+  _ = type_in(edit game, List.filled(8, Text("count")) + ["turn Gerald"])
+  expect paragraphs_in(game.handle("turn Gerald"))[1..] == [
     "So that's every piece on, and I've still got 1 posh one in the saucer.",
     remark(game.call.caller, :restless),
   ]
@@ -133,15 +129,11 @@ test "a turn leaves the cabinet and the notes just as remove, turn and fit would
   start = under_way(u32(each(0..300)))
   for part in start.call.cabinet.places.filter_map(place => place.part) {
     piece = start.call.puzzle.names.piece(part)
-    var quick = copy start
-    for line in ["look {piece}", "push {piece}", "count {piece}", "count"] {
-      _ = quick.handle(line)
-    }
-
+    var quick = after(start, ["look {piece}", "push {piece}", "count {piece}", "count"])
     var slow = copy quick
     _ = quick.handle("turn {piece}")
     _ = slow.handle("remove {piece}")
-    if slow.call.cabinet.floor.has(part) { _ = say(edit slow, "turn {piece}, fit {piece}") }
+    if slow.call.cabinet.floor.has(part) { _ = type_in(edit slow, ["turn {piece}", "fit {piece}"]) }
     expect quick.call.cabinet == slow.call.cabinet and quick.call.notepad == slow.call.notepad
     expect quick.handle("notes") == slow.handle("notes")
   }
@@ -156,10 +148,12 @@ test "the shortest repair turns a piece in one move, so taking it off first miss
       fit the whatsit
     """)
 
-  _ = say(edit quick, "remove whatsit, turn coffin, fit whatsit")
+  _ = type_in(edit quick, ["remove whatsit", "turn coffin", "fit whatsit"])
   expect quick.handle("11").contains("3 stars from 1 call.")
 
-  _ = say(edit slow, "remove whatsit, remove coffin, turn coffin, fit coffin, fit whatsit")
+  _ = type_in(edit slow, [
+    "remove whatsit", "remove coffin", "turn coffin", "fit coffin", "fit whatsit",
+  ])
   page = slow.handle("11")
   expect page.contains("[ ] Found the shortest repair") and page.contains("2 stars from 1 call.")
 }

@@ -1,11 +1,12 @@
 // Lines that a player might really type. The game may fail to understand one, which is free, but it
 // must never do something other than what the line says.
 import ./commands { Command, Request }
+import ./game { Game }
+import ./helpers/samples { puzzle_for }
+import ./helpers/typing { after, reply_to }
 import ./names { names_for, vague_names }
 import ./parts { Part, Shape }
 import ./puzzle { Puzzle }
-import ./helpers/samples { puzzle_for }
-import ./game { Game }
 
 const verbs: List<Text> = [
   "help", "h", "?", "manual", "m", "instructions", "notes", "n", "names", "hang", "hangup", "next",
@@ -17,9 +18,9 @@ const verbs: List<Text> = [
 const farewells: List<Text> = ["hang", "hang up", "hangup", "quit", "q", "exit"]
 
 // He starts with all his patience, so no one request can make him hang up.
-fn ends_anything(take game: Game, line: Str) -> Bool {
-  _ = game.handle(line)
-  game.has_ended or game.call.stage != :talking
+fn ends_anything(game: Game, line: Str) -> Bool {
+  next = after(game, [line])
+  next.has_ended or next.call.stage != :talking
 }
 
 test "a line ends the call or the game just if that's all that it says" {
@@ -197,8 +198,6 @@ fn with_mark(line: Str, mark: Str) -> List<Text> {
   lines
 }
 
-fn reply(take game: Game, line: Str) -> Text { game.handle(line) }
-
 const marks: List<Text> = [
   ".", ",", "!", "?", ";", ":", "…", "(", ")", "[", "]", "\"", "'", "`", "‘", "’", "“", "”",
 ]
@@ -209,9 +208,9 @@ test "no punctuation around a word changes the answer to a line" {
   endings: List<Text> = ["", "elbow", "the elbow at 3", "up", "3", "left over", "giraffe"]
   for verb in verbs.filter(verb => verb != "?") + ["3", "dance"] {
     for ending in endings {
-      plain = reply(game, "{verb} {ending}")
+      plain = reply_to(game, "{verb} {ending}")
       for line in with_mark("{verb} {ending}", mark) {
-        expect (line, reply(game, line)) == (line, plain)
+        expect (line, reply_to(game, line)) == (line, plain)
       }
     }
   }
@@ -240,7 +239,7 @@ test "any run of marks does what a full stop would, wherever it is" (picks: List
     "look left_ _over",
   ] {
     marked = line.replace("_", run)
-    expect (marked, reply(game, marked)) == (marked, reply(game, line.replace("_", ".")))
+    expect (marked, reply_to(game, marked)) == (marked, reply_to(game, line.replace("_", ".")))
   }
 }
 
@@ -262,8 +261,7 @@ test "a line accuses him just if it says blame" {
   start = Game.endless(4242)
   for verb in verbs + ["", "step", "at", "the", "please", "trough", "3"] {
     for ending in ["3", "7", "7?", "step 3", "3, please"] {
-      var game = copy start
-      _ = game.handle("{verb} {ending}")
+      game = after(start, ["{verb} {ending}"])
       has_accused = game.call.has_accused_falsely or game.call.is_step_named
       expect (verb, ending, has_accused) == (verb, ending, verb is "blame" | "b")
     }

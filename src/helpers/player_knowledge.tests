@@ -249,7 +249,7 @@ fn Knowledge.give_each_place_one_name(edit self) {
   }
 }
 
-fn reply_to(take call: Call, question: Question) -> Text {
+fn printed_answer(take call: Call, question: Question) -> Text {
   :say(request) = commands.parse(question.line(), call.puzzle) else panic("it's a request")
   said = call.hear(request)
   "{screen.spoken(call, said)}\n{screen.status(call)}"
@@ -279,7 +279,7 @@ test "his answers never rule out the truth, and they leave one mistake just if t
 
   rng.shuffle(edit questions)
   for question in questions {
-    known.learn(question, reply_to(call, question))
+    known.learn(question, printed_answer(call, question))
     check_allows_the_truth(known, call)
   }
 
