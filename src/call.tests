@@ -1,4 +1,4 @@
-import ./helpers/samples { part_at }
+import ./helpers/truth { part_at }
 
 test "each question costs one patience, and he hangs up when it's gone" (number: u32) {
   var call = Call(number), said = List<Text>()

@@ -1,8 +1,8 @@
 import ./call { Call }
+import ./helpers/truth { is_hidden, is_loose, is_wobbly, part_at }
 import ./manual { Manual }
 import ./mistakes { Mistake, Slip }
 import ./parts { Screw }
-import ./helpers/samples { is_hidden }
 
 fn settles(number: u32, troubles: [Trouble]) -> Bool { is_settled(Call(number).puzzle, troubles) }
 
@@ -15,8 +15,8 @@ test "every call is settled if he'll push anything" (number: u32) {
   expect settles(number, []) and settles(number, [:hurry, :checked])
 }
 
-// The rest is a plain model, from the ticket's words. It compares places and not what he says, and
-// lists the mistakes for itself.
+// The rest is a plain model of a settled call, as README.md and NOTES.md define one. It compares
+// places and not what he says, and lists the mistakes for itself.
 
 fn every_mistake(manual: Manual) -> List<Mistake> {
   var all = List<Mistake>()
@@ -35,20 +35,11 @@ fn every_mistake(manual: Manual) -> List<Mistake> {
   all
 }
 
-fn is_loose(cabinet: Cabinet, at: Size) -> Bool {
-  step = cabinet.manual.steps[at]
-  cabinet.places[at].screws != List.filled(step.holes, step.screw)
-}
-
-fn is_wobbly(cabinet: Cabinet, at: Size) -> Bool {
-  is_loose(cabinet, at) or cabinet.manual.steps[at].fixed_to.any(under => is_wobbly(cabinet, under))
-}
-
 fn could_pass_for(rival: Cabinet, puzzle: Puzzle, troubles: [Trouble]) -> Bool {
   real = puzzle.as_built
   if rival.saucer != real.saucer or rival.backwards != real.backwards { return false }
   for at, place in real.places {
-    part = samples.part_at(real, at)
+    part = part_at(real, at)
     if rival.places[at].part != part { return false }
     if puzzle.wobbles.has(part) and not is_wobbly(rival, at) { return false }
     if not is_hidden(real, at) and rival.places[at] != place { return false }

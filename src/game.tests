@@ -1,7 +1,8 @@
 import random
 import ./design { pick }
 import ./helpers/printed { printed_repair, unwrapped }
-import ./helpers/samples { is_hidden, manual_for, some_work }
+import ./helpers/samples { manual_for, some_work }
+import ./helpers/truth { is_hidden }
 import ./helpers/typing { type_in }
 import ./mistakes
 import ./puzzle { Puzzle }

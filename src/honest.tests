@@ -1,10 +1,11 @@
 // Checks what the player reads against the cabinet as it stands, whole or partly apart. The truth
-// is worked out here from the places alone, and not by the code that the caller uses.
+// is worked out from the places alone, and not by the code that the caller uses.
 import random
 import ./cabinet { Cabinet }
 import ./game { Game }
 import ./helpers/printed { answer_in, note_on, unwrapped }
-import ./helpers/samples { is_hidden, part_at, some_work }
+import ./helpers/samples { some_work }
+import ./helpers/truth { is_hidden, is_loose, is_wobbly, part_at }
 import ./helpers/typing { after, reply_to, type_in }
 import ./names { screw_names }
 import ./parts { Part, Screw, Shape }
@@ -56,15 +57,6 @@ fn place_of(cabinet: Cabinet, part: Part) -> Size? {
 
 fn holes_of(cabinet: Cabinet, part: Part) -> Int {
   cabinet.manual.steps.filter(step => step.part == part)[0].holes
-}
-
-fn is_loose(cabinet: Cabinet, at: Size) -> Bool {
-  step = cabinet.manual.steps[at]
-  cabinet.places[at].screws != List.filled(step.holes, step.screw)
-}
-
-fn is_wobbly(cabinet: Cabinet, at: Size) -> Bool {
-  is_loose(cabinet, at) or cabinet.manual.steps[at].fixed_to.any(under => is_wobbly(cabinet, under))
 }
 
 // Expects that he has said just the phrases that are true.

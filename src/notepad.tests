@@ -2,7 +2,8 @@ import random { Rng }
 import ./design { pick }
 import ./game { Game }
 import ./helpers/printed { note_on, unwrapped }
-import ./helpers/samples { part_at, some_work }
+import ./helpers/samples { some_work }
+import ./helpers/truth { part_at }
 import ./helpers/typing { after }
 
 // Returns the note on the one piece whose name has these words.

@@ -1,6 +1,6 @@
 import ./cabinet { Cabinet }
 import ./helpers/printed { unwrapped }
-import ./helpers/samples
+import ./helpers/truth
 
 fn named(call: Call, part: Part) -> Text {
   "the {part.title} (\"{call.puzzle.names.piece(part)}\")"
@@ -11,8 +11,8 @@ fn first_fault(call: Call, cabinet: Cabinet) -> Text {
   for at, step in cabinet.manual.steps {
     screws = cabinet.places[at].screws
     piece = named(call, step.part)
-    deed = if samples.part_at(cabinet, at) != step.part {
-      "mixed up {piece} with {named(call, samples.part_at(cabinet, at))}"
+    deed = if truth.part_at(cabinet, at) != step.part {
+      "mixed up {piece} with {named(call, truth.part_at(cabinet, at))}"
     } else if cabinet.backwards.has(step.part) {
       "put {piece} on backwards, so one hole didn't line up"
     } else if screws.first_where(screw => screw != step.screw) is some(odd) {

@@ -3,7 +3,7 @@ import ./call { Call }
 import ./callers { remark }
 import ./commands
 import ./design { pick }
-import ./helpers/samples { is_hidden }
+import ./helpers/truth { is_hidden }
 import ./screen
 
 test "he announces each trouble in a paragraph of its own, after the same greeting" {

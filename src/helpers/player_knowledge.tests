@@ -16,7 +16,7 @@ import ../symptoms
 import ../troubles { Trouble }
 import ./manual_reader { read_manual }
 import ./printed { answer_in, unwrapped }
-import ./samples { part_at }
+import ./truth { part_at }
 
 pub type Verb =
   | complaint  // He says this one without being asked.

@@ -4,8 +4,8 @@ import ../cabinet { Cabinet, Move }
 import ../design
 import ../manual { Manual, Step }
 import ../names { Names }
-import ../parts { Part }
 import ../puzzle { Puzzle }
+import ./truth { part_at }
 
 pub const base = 0
 pub const left = 1
@@ -93,12 +93,4 @@ pub fn some_work(edit rng: Rng, cabinet: Cabinet, names: Names) -> Text {
 fn can_do(take cabinet: Cabinet, move: Move) -> Bool {
   cabinet.apply(move) catch _ { return false }
   true
-}
-
-pub fn part_at(cabinet: Cabinet, at: Size) -> Part { cabinet.places[at].part else panic("it's on") }
-
-// Works from the places alone, so that tests don't depend on `Cabinet.cover`.
-pub fn is_hidden(cabinet: Cabinet, at: Size) -> Bool {
-  behind = cabinet.manual.steps[at].behind
-  behind.size > 0 and behind.all(cover => cabinet.places[cover].part is not none)
 }
