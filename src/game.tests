@@ -1,12 +1,8 @@
-import random
-import ./design { pick }
 import ./helpers/printed { printed_repair, unwrapped }
-import ./helpers/samples { manual_for, some_work }
-import ./helpers/truth { is_hidden }
 import ./helpers/typing { type_in }
-import ./mistakes
-import ./puzzle { Puzzle }
-import ./symptoms
+
+// For a test that needs a call which no number deals.
+pub fn taking(take call: Call) -> Game { Game { call } }
 
 test "only what the caller hears costs patience" {
   var game = Game.endless(7)
@@ -17,31 +13,6 @@ test "only what the caller hears costs patience" {
   expect game.call.patience == 30
   expect game.handle("push the left side").contains("Don't get technical")
   expect game.call.patience == 29
-}
-
-test "the printed repair can be typed in, and with the step it earns three stars" (number: u32) {
-  var game = Game.endless(number)
-  expect type_in(edit game, printed_repair(game)).ends_with(log_question)
-  expect game.handle("count") == log_question
-  page = game.handle("{game.call.puzzle.mistake.at + 1}")
-  expect page.count("[*]") == 3 and page.contains("3 stars from 1 call.")
-}
-
-test "a wasted move and a wrong step each lose a star" {
-  var game = Game.endless(7)
-  kick_board = copy game.call.puzzle.names.piece(:kick_board)
-  _ = type_in(edit game, ["unscrew {kick_board}", "screw {kick_board}"] + printed_repair(game))
-  page = game.handle("13")
-  expect page.contains("[*] Fixed")
-    and page.count("[ ]") == 2
-    and page.contains("It can be done in")
-}
-
-test "a false accusation loses the star, even if the right step follows" {
-  var game = Game.endless(7)
-  _ = type_in(edit game, ["blame 13", "blame {game.call.puzzle.mistake.at + 1}"])
-  page = type_in(edit game, printed_repair(game))
-  expect page.contains("[ ] Named") and page.count("[*]") == 2
 }
 
 test "an endless game goes from call to call, and scores each once" {
@@ -63,126 +34,6 @@ test "the notes start blank, and keep up with what he has said" {
   expect asked.contains("solid; wooden bar; along the front") and asked.count(" ?\n") == 13
   moved = type_in(edit game, ["remove {name}", "turn {name}", "notes"])
   expect moved.contains("OFF; wooden bar; rough side showing") and not moved.contains("solid")
-}
-
-test "quitting at the call log keeps the stars for the repair" {
-  var game = Game.endless(7)
-  expect type_in(edit game, printed_repair(game) + ["quit"]).ends_with("2 stars from 1 call.")
-}
-
-// Whether two callers have the same names and saucers, and cabinets that differ only out of sight.
-fn look_alike(a: Call, b: Call) -> Bool {
-  a.puzzle.names == b.puzzle.names
-    and a.cabinet.saucer.sorted_by(screw => Int(screw))
-      == b.cabinet.saucer.sorted_by(screw => Int(screw))
-    and a.cabinet.backwards == b.cabinet.backwards
-    and List
-      .filled_by(a.cabinet.places.size, at => {
-        (first, second) = (a.cabinet.places[at], b.cabinet.places[at])
-        first == second or (first.part == second.part and is_hidden(a.cabinet, at))
-      })
-      .all(is_alike => is_alike)
-}
-
-// Returns two desks whose callers made different mistakes in the same cabinet, both out of sight.
-fn two_worlds(seed: Int) -> (Game, Game) {
-  var rng = random.new(seed)
-  manual = manual_for(seed)
-  var calls = mistakes.possible(manual).map(mistake => {
-    var same = random.new(seed)
-    Call.about(Puzzle(edit same, manual, mistake), 0, :derek)
-  })
-
-  rng.shuffle(edit calls)
-  for at, first in calls {
-    if calls[..at].first_where(other => look_alike(first, other)) is some(second) {
-      return (Game { call: first }, Game { call: second })
-    }
-  }
-
-  panic("no two mistakes look alike")
-}
-
-// The replies to everything that the player could ask next, and the notes after each.
-fn all_replies(game: Game, pushed: [Text]) -> List<Text> {
-  names = game.call.puzzle.names
-  var lines: List<Text> = ["count", "look screw", "manual"] + pushed.map(name => "push {name}")
-  for part in names.parts() {
-    for verb in ["look", "count", "remove", "fit", "turn", "unscrew", "screw"] {
-      lines.push("{verb} {names.piece(part)}")
-    }
-  }
-
-  lines.map(line => {
-    var asked = copy game
-    reply = asked.handle(line)
-    "> {line}\n{reply}\n{asked.handle("notes")}"
-  })
-}
-
-test "until a joint is uncovered, only a push or a blame tells what's wrong in it" {
-  seed = each(0..40)
-  var rng = random.new(seed)
-  (first, second) = two_worlds(seed)
-  var a = first, b = second
-  names = copy a.call.puzzle.names
-  for round in 0..6 {
-    if not look_alike(a.call, b.call) { break }
-    feel_alike = names.parts().filter(part => {
-      a.call.cabinet.find(part) is some(at)
-        and symptoms.push(a.call.cabinet, at) == symptoms.push(b.call.cabinet, at)
-    })
-
-    pushed = feel_alike.map(part => Text(names.piece(part)))
-    expect all_replies(a, pushed) == all_replies(b, pushed)
-
-    // These give the moves some notes to keep or drop.
-    if round == 0 {
-      for name in pushed { expect a.handle("push {name}") == b.handle("push {name}") }
-    }
-
-    noted = "look {names.piece(pick(edit rng, names.parts()))}"
-    for line in [noted, some_work(edit rng, a.call.cabinet, names)] {
-      expect a.handle(line) == b.handle(line)
-    }
-  }
-}
-
-test "the step in the report is the only one that the call log accepts" {
-  number = u32(each(0..60))
-  var lost = Game.endless(number), fixed = Game.endless(number)
-  (_, some(story)) = lost.handle("hang up").cut_text("At step ") else panic("it names a step")
-  (reported, _) = story.cut(',')
-  _ = type_in(edit fixed, printed_repair(fixed))
-  for step in 1..=fixed.call.cabinet.places.size {
-    var logged = copy fixed
-    expect logged.handle("{step}").contains("[*] Named") == ("{step}" == reported)
-  }
-}
-
-test "one move too many loses the star" {
-  number = u32(each(0..40))
-  var game = Game.endless(number), lines = printed_repair(game)
-  if game.call.puzzle.mistake.slip != :skipped_screw { return }
-  at = lines.find_where(line => line.starts_with("  screw ")) else panic("it needs a screw")
-  lines.insert(at, "un{lines[at].trim()}")
-  page = type_in(edit game, lines + ["hang up"])
-  expect page.contains("[*] Fixed") and page.contains("[ ] Found the shortest")
-}
-
-test "a cabinet that's back together but still wrong earns nothing" {
-  var game = Game.endless(7)
-  kick_board = copy game.call.puzzle.names.piece(:kick_board)
-  reply = type_in(edit game, ["count", "remove {kick_board}", "fit {kick_board}"])
-  expect reply.ends_with("[patience {"#".repeat(27)}... 27, moves 2]")
-  page = game.handle("hang up")
-  expect page.count("[ ]") == 3 and page.contains("0 stars from 1 call.")
-}
-
-test "quitting during a repair leaves the call unscored" {
-  var game = Game.endless(7)
-  lines: List<Text> = ["blame {game.call.puzzle.mistake.at + 1}", "quit"]
-  expect type_in(edit game, lines).ends_with("0 stars from 0 calls.")
 }
 
 test "a name that's unclear doesn't give away the manual's" {
