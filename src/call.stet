@@ -4,7 +4,7 @@ part proofs/call
 import random
 import ./cabinet { Cabinet, Move, Refusal }
 import ./callers { Caller, mood, remark }
-import ./commands { Request }
+import ./reading/commands { Request }
 import ./design { pick }
 import ./manual { StepIndex }
 import ./notepad { Notepad }

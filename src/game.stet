@@ -1,6 +1,6 @@
 // The player's desk. It takes each line that's typed, and returns what to print.
 import ./call { Call }
-import ./commands { Desk, Request }
+import ./reading/commands { Desk, Request }
 import ./report
 import ./rota { Row }
 import ./screen

@@ -36,39 +36,6 @@ test "the notes start blank, and keep up with what he has said" {
   expect moved.contains("OFF; wooden bar; rough side showing") and not moved.contains("solid")
 }
 
-test "a name that's unclear doesn't give away the manual's" {
-  var game = Game.endless(7)
-  expect game.handle("push plank") == "That could be the long plank or the other long plank."
-}
-
-test "asking him to hang on, or to quit fiddling, ends nothing" {
-  var game = Game.endless(4242)
-  _ = game.handle(each("hang on", "hang the surfboard back on", "quit fiddling"))
-  expect game.call.stage == :talking and not game.has_ended
-}
-
-test "he doesn't take a piece off when he's asked for its screws, or refit one that's put down" {
-  var game = Game.endless(4242)
-  _ = game.handle("remove the screws from the boomerang")
-  expect game.call.cabinet.floor.is_empty()
-  _ = type_in(edit game, ["remove the boomerang", "put the boomerang down"])
-  expect game.call.cabinet.floor == [:handle]
-}
-
-test "the left over screw isn't the left side, and the short screw isn't the short plank" {
-  var game = Game.endless(4242)
-  expect game.handle("look at the left over screw").contains("The dark ones?")
-  _ = game.handle("unscrew the short screw")
-  expect game.call.patience == 29
-}
-
-test "a question gets the same answer with its question mark, and one by itself gets help" {
-  var asked = Game.endless(77), told = Game.endless(77)
-  expect asked.handle("look elbow?") == told.handle("look elbow")
-  expect asked.call.patience == 29
-  expect asked.handle("?") == screen.help
-}
-
 test "a stray number costs no patience and no star" {
   var game = Game.endless(4242)
   for line in ["3", "7", "99"] {

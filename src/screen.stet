@@ -1,7 +1,7 @@
 // What the player reads, apart from the manual and the caller's own words.
 import unicode/wrapping
 import ./call { Call, blame_stake, full_patience }
-import ./commands { Unclear }
+import ./reading/commands { Unclear }
 import ./rota { Row }
 
 const width = 78

@@ -1,7 +1,7 @@
 import random
 import ./call { Call }
 import ./callers { remark }
-import ./commands
+import ./reading/commands
 import ./design { pick }
 import ./helpers/truth { is_hidden }
 import ./screen

@@ -5,7 +5,7 @@
 import random
 import ../cabinet { Cabinet }
 import ../call { Call }
-import ../commands
+import ../reading/commands
 import ../evidence
 import ../manual { Manual }
 import ../mistakes { Mistake }

@@ -4,6 +4,7 @@ import ../cabinet { Cabinet, Move }
 import ../design
 import ../manual { Manual, Step }
 import ../names { Names }
+import ../parts { Part }
 import ../puzzle { Puzzle }
 import ./truth { part_at }
 
@@ -93,4 +94,27 @@ pub fn some_work(edit rng: Rng, cabinet: Cabinet, names: Names) -> Text {
 fn can_do(take cabinet: Cabinet, move: Move) -> Bool {
   cabinet.apply(move) catch _ { return false }
   true
+}
+
+// Finds a puzzle in which the caller has all of these names, and returns it with their parts.
+pub fn puzzle_naming(wanted: [Str]) -> (Puzzle, List<Part>) {
+  for seed in 0..1000 {
+    puzzle = puzzle_for(seed)
+    found = wanted.filter_map(
+      name => puzzle.names.parts().first_where(part => puzzle.names.piece(part) == name)
+    )
+    if found.size == wanted.size { return (puzzle, found) }
+  }
+
+  panic("no caller has those names")
+}
+
+// Every word that's only part of a name, whether that's his or the manual's.
+pub fn words_in_names(puzzle: Puzzle) -> List<Text> {
+  names = puzzle.names.parts().map(part => Text(puzzle.names.piece(part)))
+    + Part.all.map(part => Text(part.title))
+  words = names.flat_map(name => name.words().map(word => Text(word)))
+  Set.of(words).keys().filter(word => {
+    not [word, "the {word}", "the {word} one"].any(whole => names.has(whole))
+  })
 }

@@ -1,8 +1,8 @@
 // Turns a line that the player typed into a command.
-import ./manual { StepIndex }
-import ./names { Names }
-import ./parts { Part, Screw }
-import ./puzzle { Puzzle }
+import ../manual { StepIndex }
+import ../names { Names }
+import ../parts { Part, Screw }
+import ../puzzle { Puzzle }
 
 // What the player does at the desk. The caller doesn't hear it.
 pub type Desk = help | manual | notes | hang_up | next | quit
