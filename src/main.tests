@@ -81,3 +81,7 @@ test "a call that's asked for by number has no trouble, and its game has no end"
     expect printed.contains("0 stars from 6 calls.") and printed.contains("==== Call 4263 ====")
   })
 }
+
+test "-c is short for --call" with scenarios {
+  with_game(() => { expect run_command("-c 4261") == run_command("--call 4261") })
+}

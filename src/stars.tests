@@ -1,6 +1,6 @@
 // What earns and loses each of a call's three stars.
 import ./game { Game }
-import ./helpers/printed { printed_repair }
+import ./helpers/printed { answer_in, printed_repair }
 import ./helpers/typing { type_in }
 
 const log_question = "For the call log: which step did he first get wrong? Type its number."
@@ -70,4 +70,22 @@ test "quitting during a repair leaves the call unscored" {
   var game = Game.endless(7)
   lines: List<Text> = ["blame {game.call.puzzle.mistake.at + 1}", "quit"]
   expect type_in(edit game, lines).ends_with("0 stars from 0 calls.")
+}
+
+test "blaming a step that the mistake spoiled, or the right one again, costs 1 and no star" {
+  var game = Game.endless(4261)
+  expect answer_in(game.handle("blame 14"))
+    == "That one did put up a fight. But things felt funny before I ever got to it."
+  expect game.call.patience == 29
+  _ = game.handle("blame 2")
+  expect game.call.patience == 30
+  expect answer_in(game.handle("blame 2")) == "Yes, all right. No need to go on about it."
+  expect game.call.patience == 29
+
+  page = type_in(edit game, [
+    "remove boomerang", "remove trough", "unscrew surfboard", "screw surfboard", "fit trough",
+    "fit boomerang",
+  ])
+  expect page.count("[*]") == 3 and page.contains("3 stars from 1 call.")
+  expect game.call.patience == 23 and game.call.moves_made == 6
 }

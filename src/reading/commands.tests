@@ -1,8 +1,10 @@
 // Which command a line is. These try a list of everyday wordings, and not all of English.
 import ../game { Game }
-import ../helpers/line_checks { check_means, check_not_mistaken, verbs }
+import ../helpers/line_checks {
+  check_hint, check_means, check_not_mistaken, check_spent, verbs, which_piece,
+}
 import ../helpers/samples { puzzle_for, puzzle_naming }
-import ../helpers/typing { after }
+import ../helpers/typing { after, reply_to }
 
 test "requests can be terse or polite" {
   (puzzle, found) = puzzle_naming(["the bent thing"])
@@ -137,4 +139,50 @@ test "a line accuses him just if it says blame" {
       expect (verb, ending, has_accused) == (verb, ending, verb is "blame" | "b")
     }
   }
+}
+
+test "each other word for a request gets the reply that the usual one does" {
+  var game = Game.endless(4242), usual = Game.endless(4242)
+  for (word, verb, piece) in [
+    ("wiggle", "push", "trough"),
+    ("shake", "push", "sword"),
+    ("p", "push", "cat"),
+    ("examine", "look", "trough"),
+    ("r", "remove", "boomerang"),
+    ("refit", "fit", "boomerang"),
+    ("u", "unscrew", "boomerang"),
+    ("s", "screw", "boomerang"),
+    ("c", "count", "boomerang"),
+  ] {
+    expect game.handle("{word} {piece}") == usual.handle("{verb} {piece}")
+  }
+
+  check_spent(game, patience: 21, moves: 4)
+}
+
+test "each other word for a job at the desk prints the same, and is free" {
+  game = Game.endless(4242)
+  (word, usual) = each(
+    ("n", "notes"),
+    ("names", "notes"),
+    ("m", "manual"),
+    ("instructions", "manual"),
+    ("h", "help"),
+  )
+  expect reply_to(game, word) == reply_to(game, usual) and after(game, [word]) == game
+}
+
+test "a fit's step is read before its piece, and needs no \"at\"" {
+  var game = after(Game.endless(4242), ["remove boomerang"])
+  for line in ["fit boomerang at 99", "fit giraffe at 99"] {
+    check_hint(game, line, "Give a step from 1 to 16.")
+  }
+
+  names = game.call.puzzle.names
+  his_names = names.parts().map(part => names.piece(part)).join(", ")
+  check_hint(game, "fit giraffe at 3", "His names are: {his_names}.")
+  check_hint(game, "fit the back at 3", which_piece)
+  _ = game.handle("fit boomerang 14")
+  expect game.call.cabinet.floor.is_empty()
+  check_spent(game, patience: 28, moves: 2)
 }

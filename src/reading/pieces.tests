@@ -2,7 +2,7 @@
 // play out calls in which it matters.
 import ../game { Game }
 import ../helpers/line_checks { check_hint, check_means, check_spent, understood, which_piece }
-import ../helpers/printed { unwrapped }
+import ../helpers/printed { answer_in, unwrapped }
 import ../helpers/samples { puzzle_for, puzzle_naming, words_in_names }
 import ../helpers/typing { after }
 import ../names { names_for, vague_names }
@@ -283,4 +283,14 @@ test "a manual's name costs patience, even in part, or for a part that this cabi
   expect unwrapped(game.handle("push side, right")).contains("\"right side\"")
   check_hint(game, "push the one on the right", which_piece)
   check_spent(game, patience: 26, moves: 0)
+}
+
+test "a \"one\" before a manual's name makes the line free" {
+  var game = Game.endless(4258)
+  check_hint(game, "push the one on the door", which_piece)
+  expect answer_in(game.handle("push door")) == "The \"door\"? Don't get technical with me."
+  expect answer_in(game.handle("push the top"))
+    == "There's nothing here that I'd call a \"top panel\"."
+  expect answer_in(game.handle("push top panel")) == "\"Top panel\"? In plain English, please."
+  check_spent(game, patience: 27, moves: 0)
 }

@@ -6,7 +6,7 @@ import ../helpers/line_checks {
 }
 import ../helpers/printed { unwrapped }
 import ../helpers/samples { puzzle_for, words_in_names }
-import ../helpers/typing { type_in }
+import ../helpers/typing { reply_to, type_in }
 import ../parts { Part }
 import ./commands { Request }
 
@@ -103,4 +103,13 @@ test "one of Gerald's screws isn't Gerald, though \"a screw\" is all of them" {
 
   expect unwrapped(game.handle("unscrew a screw from Gerald")).contains("That's 2 pointy ones back")
   check_spent(game, patience: 27, moves: 1)
+}
+
+test "his name for a screw names no piece" {
+  var game = Game.endless(4242)
+  for line in ["unscrew dark", "remove dark"] { check_hint(game, line, which_piece) }
+  check_hint(game, "remove dark ones", about_screws)
+  plain = reply_to(game, "count")
+  expect game.handle("count dark") == plain
+  check_spent(game, patience: 29, moves: 0)
 }
