@@ -3,6 +3,9 @@ import ../manual { StepIndex }
 import ../names { Names }
 import ../parts { Part, Screw }
 import ../puzzle { Puzzle }
+import ./words {
+  is_small, is_whole_number, means_screws, mentions_screws, without_small, words_in_line, words_of,
+}
 
 // What the player does at the desk. The caller doesn't hear it.
 pub type Desk = help | manual | notes | hang_up | next | quit
@@ -66,18 +69,11 @@ table changes_meaning(verb: Verb, word: Str) -> Bool {
   _                               | _        => false
 }
 
-const screw_words: List<Text> = ["screw", "screws", "ones"]
-
-const filler: List<Text> = [
-  "the", "a", "at", "on", "off", "in", "into", "to", "of", "from", "back", "round", "around",
-  "over", "down", "up", "step", "one", "ones", "screw", "screws", "please",
-]
-
 pub fn parse(line: Str, puzzle: Puzzle) -> Command {
   claim if succeeds and result is :say(:blame(_)) { says_blame(line) }
 
   if line.trim() == "?" { return :desk(:help) }
-  all_words = with_compounds_joined(words_of(line))
+  all_words = words_in_line(line)
   [first, ..] = all_words[..] else return :nothing
   verb = verb_for(first) else {
     if all_words.size == 1 and is_whole_number(first) { return :number(first) }
@@ -87,7 +83,7 @@ pub fn parse(line: Str, puzzle: Puzzle) -> Command {
   rest = all_words[1..]
   if rest.any(word => changes_meaning(verb, word)) { fail Unclear.unknown_verb }
 
-  words = without_filler(rest)
+  words = without_small(rest)
   size = if mentions_screws(rest) and words.is_empty() {
     puzzle.leftover
   } else {
@@ -122,12 +118,12 @@ pub fn parse(line: Str, puzzle: Puzzle) -> Command {
 }
 
 pub spec fn says_blame(line: Str) -> Bool {
-  with_compounds_joined(words_of(line)).first() is some(word) and word is "blame" | "b"
+  words_in_line(line).first() is some(word) and word is "blame" | "b"
 }
 
 // Makes a request about the piece that the words name.
 fn about(said: [Text], puzzle: Puzzle, request: fn(Part) -> Request) -> Command {
-  words = without_filler(said)
+  words = without_small(said)
   if words.is_empty() or screw_named(words, puzzle) is not none { fail Unclear.needs_piece }
   phrase = name_phrase(said)
   part = piece_with(words, puzzle.names) else {
@@ -157,8 +153,8 @@ fn refuse_stray_one(said: [Text], name: Str) {
 // Returns the stretch of a line that should be a name, by dropping the small words at each end. It
 // keeps a "one" in front, since some of his names begin with that.
 fn name_phrase(said: [Text]) -> [Text] {
-  last = said.find_last_where(word => not filler.has(word)) else return said[..0]
-  first = said[..last].find_where(word => word == "one" or not filler.has(word)) else last
+  last = said.find_last_where(word => not is_small(word)) else return said[..0]
+  first = said[..last].find_where(word => word == "one" or not is_small(word)) else last
   said[first..last + 1]
 }
 
@@ -171,7 +167,7 @@ fn piece_with(words: [Text], names: Names) -> Part? {
 }
 
 fn piece_named_in_full(words: [Text], names: Names) -> Part? {
-  names.parts().first_where(part => without_filler(words_of(names.piece(part))) == words)
+  names.parts().first_where(part => without_small(words_of(names.piece(part))) == words)
 }
 
 // "Back" is a small word in "put it back", but "the back" is a part. If "panel" follows, that's the
@@ -184,25 +180,18 @@ fn says_the_back(words: [Text]) -> Bool {
   false
 }
 
-fn mentions_screws(words: [Text]) -> Bool { words.any(word => screw_words.has(word)) }
-
 // "The short screw" isn't about "the short plank". So in a line about screws, part of a name only
 // counts where it plainly says which piece they're in, as in "the screws in the short one".
 fn could_describe_screws(words: [Text], names: Names) -> Bool {
-  at = words.find_last_where(word => screw_words.has(word)) else return false
-  says_where = words.first_items(at + 2).all(word => filler.has(word))
-  not says_where and piece_named_in_full(without_filler(words), names) is none
+  at = words.find_last_where(word => means_screws(word)) else return false
+  says_where = words.first_items(at + 2).all(word => is_small(word))
+  not says_where and piece_named_in_full(without_small(words), names) is none
 }
 
 fn screw_named(words: [Text], puzzle: Puzzle) -> Screw? {
   [word] = words else return none
   if word is "leftover" | "spare" { return puzzle.leftover }
   puzzle.names.sizes().first_where(size => word == puzzle.names.screw(size))
-}
-
-fn is_whole_number(word: Str) -> Bool {
-  digits = word.strip_prefix("-") else word.trim_prefix("+")
-  not digits.is_empty() and digits.bytes.all(byte => byte.is_digit())
 }
 
 // Reads a number by itself as a step, for the call log. One too large for an Int isn't a command.
@@ -216,31 +205,6 @@ fn step(word: Str, puzzle: Puzzle) -> StepIndex {
   if not 1 <= number <= puzzle.as_built.manual.steps.size { fail Unclear.needs_step }
   number - 1
 }
-
-fn words_of(text: Str) -> List<Text> {
-  text.lower_ascii().words().map(word => copy without_punctuation(word)).filter(word => word != "")
-}
-
-// Some pairs of words mean something that neither does alone.
-fn with_compounds_joined(words: [Text]) -> List<Text> {
-  words_of(words.join(" ").replace("hang up", "hangup").replace("left over", "leftover"))
-}
-
-fn is_punctuation(char: Char) -> Bool {
-  char is '.' | ',' | '!' | '?' | ';' | ':' | '…' | '(' | ')' | '[' | ']'
-    or char is '"' | '\'' | '`' | '‘' | '’' | '“' | '”'
-}
-
-// Drops the marks at each end of a word. `trim_chars` only knows ASCII.
-fn without_punctuation(word: Str) -> Str {
-  var kept = word, rest = word
-  while rest.next_char() is some(char) and is_punctuation(char) { kept = rest }
-  rest = kept
-  while rest.next_back() is some(char) and is_punctuation(char) { kept = rest }
-  kept
-}
-
-fn without_filler(words: [Text]) -> List<Text> { words.filter(word => not filler.has(word)) }
 
 fn has_all(name: Str, words: [Text]) -> Bool {
   own = words_of(name)
