@@ -1,7 +1,7 @@
 // What the player reads, apart from the manual and the caller's own words.
 import unicode/wrapping
 import ./call { Call, blame_stake, full_patience }
-import ./reading/commands { Unclear }
+import ./reading/unclear { Unclear }
 import ./rota { Row }
 
 const width = 78

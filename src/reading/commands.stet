@@ -3,8 +3,10 @@ import ../manual { StepIndex }
 import ../names { Names }
 import ../parts { Part, Screw }
 import ../puzzle { Puzzle }
+import ./pieces
+import ./unclear { Unclear }
 import ./words {
-  is_small, is_whole_number, means_screws, mentions_screws, without_small, words_in_line, words_of,
+  is_small, is_whole_number, means_screws, mentions_screws, without_small, words_in_line,
 }
 
 // What the player does at the desk. The caller doesn't hear it.
@@ -30,14 +32,6 @@ pub type Command =
   | desk(Desk)
   | say(Request)
   | number(Text)  // A whole number by itself, of any size. Its meaning depends on the call's stage.
-
-pub type Unclear =
-  | unknown_verb
-  | needs_piece
-  | needs_step
-  | about_screws  // Taken as a request about a piece, the line could do the wrong thing.
-  | unknown_name
-  | ambiguous(List<Part>)
 
 type Verb = desk(Desk) | look | push | count | remove | fit | turn | unscrew | screw | blame
 
@@ -92,9 +86,9 @@ pub fn parse(line: Str, puzzle: Puzzle) -> Command {
 
   match verb {
     :desk(action) => :desk(action)
-    :blame if says_the_back(rest) => fail Unclear.needs_step
+    :blame if pieces.says_the_back(rest) => fail Unclear.needs_step
     :blame => :say(:blame(step(words.join(" "), puzzle)))
-    _ if says_the_back(rest) => fail Unclear.needs_piece
+    _ if pieces.says_the_back(rest) => fail Unclear.needs_piece
     :look if size is some(screw) => :say(:look_at_screws(screw))
     :count if size is not none or words.is_empty() => :say(:count_screws)
     :look | :push | :remove | :fit | :turn if mentions_screws(rest) => fail Unclear.about_screws
@@ -102,7 +96,7 @@ pub fn parse(line: Str, puzzle: Puzzle) -> Command {
       fail Unclear.about_screws
     :fit if words.last() is some(last) and last.to_int() is not none => {
       at = step(last, puzzle)
-      phrase = name_phrase(rest)
+      phrase = pieces.name_phrase(rest)
       about(phrase[..phrase.size - 1], puzzle, part => :fit(part, at))
     }
     :fit if rest.has("at") or rest.has("step") => fail Unclear.needs_step
@@ -125,59 +119,10 @@ pub spec fn says_blame(line: Str) -> Bool {
 fn about(said: [Text], puzzle: Puzzle, request: fn(Part) -> Request) -> Command {
   words = without_small(said)
   if words.is_empty() or screw_named(words, puzzle) is not none { fail Unclear.needs_piece }
-  phrase = name_phrase(said)
-  part = piece_with(words, puzzle.names) else {
-    titled = Part.all.first_where(part => has_all(part.title, words)) else fail Unclear.unknown_name
-    refuse_stray_one(said, titled.title)
-    return :say(:jargon(titled))
+  match pieces.find(said, puzzle.names) {
+    :by_his_name(part) => :say(request(part))
+    :by_the_manual(part) => :say(:jargon(part))
   }
-
-  name = puzzle.names.piece(part)
-  refuse_stray_one(said, name)
-  if not is_cut_from(phrase, name) { fail Unclear.unknown_name }
-
-  // These point at a piece that the player has in mind, though they're in two of his names too.
-  if phrase is ["that", ..] | ["other"] { fail Unclear.needs_piece }
-  :say(request(part))
-}
-
-// A "one" that comes before a name and isn't part of it is something else: another piece, as in
-// "the one on the sword", or a screw, as in "take one off Gerald".
-fn refuse_stray_one(said: [Text], name: Str) {
-  phrase = name_phrase(said)
-  if phrase is not ["one", ..] or is_cut_from(phrase, name) { return }
-  is_screw = said.first_where(word => word is "the" | "one") == "one" or mentions_screws(said)
-  fail if is_screw { Unclear.about_screws } else { Unclear.needs_piece }
-}
-
-// Returns the stretch of a line that should be a name, by dropping the small words at each end. It
-// keeps a "one" in front, since some of his names begin with that.
-fn name_phrase(said: [Text]) -> [Text] {
-  last = said.find_last_where(word => not is_small(word)) else return said[..0]
-  first = said[..last].find_where(word => word == "one" or not is_small(word)) else last
-  said[first..last + 1]
-}
-
-// Finds the piece whose name is these words, or else the only one whose name has them all.
-fn piece_with(words: [Text], names: Names) -> Part? {
-  if piece_named_in_full(words, names) is some(part) { return part }
-  matches = names.parts().filter(part => has_all(names.piece(part), words))
-  if matches.size > 1 { fail Unclear.ambiguous(matches) }
-  matches.first()
-}
-
-fn piece_named_in_full(words: [Text], names: Names) -> Part? {
-  names.parts().first_where(part => without_small(words_of(names.piece(part))) == words)
-}
-
-// "Back" is a small word in "put it back", but "the back" is a part. If "panel" follows, that's the
-// manual's name for it, and is read like any other.
-fn says_the_back(words: [Text]) -> Bool {
-  for at in 0..words.size {
-    if words[at..] is ["the", "back", ..] and words.get(at + 2) != "panel" { return true }
-  }
-
-  false
 }
 
 // "The short screw" isn't about "the short plank". So in a line about screws, part of a name only
@@ -185,7 +130,7 @@ fn says_the_back(words: [Text]) -> Bool {
 fn could_describe_screws(words: [Text], names: Names) -> Bool {
   at = words.find_last_where(word => means_screws(word)) else return false
   says_where = words.first_items(at + 2).all(word => is_small(word))
-  not says_where and piece_named_in_full(without_small(words), names) is none
+  not says_where and pieces.named_in_full(words, names) is none
 }
 
 fn screw_named(words: [Text], puzzle: Puzzle) -> Screw? {
@@ -204,19 +149,4 @@ fn step(word: Str, puzzle: Puzzle) -> StepIndex {
   number = word.to_int() else fail Unclear.needs_step
   if not 1 <= number <= puzzle.as_built.manual.steps.size { fail Unclear.needs_step }
   number - 1
-}
-
-fn has_all(name: Str, words: [Text]) -> Bool {
-  own = words_of(name)
-  words.all(word => own.has(word))
-}
-
-// Whether the words are the name, with none or some of its words left out.
-fn is_cut_from(words: [Text], name: Str) -> Bool {
-  var matched = 0
-  for own in words_of(name) {
-    if words.get(matched) == own { matched += 1 }
-  }
-
-  matched == words.size
 }
