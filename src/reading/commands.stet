@@ -1,13 +1,13 @@
-// Turns a line that the player typed into a command.
+// Turns a line that the player typed into a command. words.stet splits the line, this file picks
+// the command, and pieces.stet and screws.stet find what it's about.
 import ../manual { StepIndex }
 import ../names { Names }
 import ../parts { Part, Screw }
 import ../puzzle { Puzzle }
 import ./pieces
+import ./screws
 import ./unclear { Unclear }
-import ./words {
-  is_small, is_whole_number, means_screws, mentions_screws, without_small, words_in_line,
-}
+import ./words { is_small, is_whole_number, mentions_screws, without_small, words_in_line }
 
 // What the player does at the desk. The caller doesn't hear it.
 pub type Desk = help | manual | notes | hang_up | next | quit
@@ -33,7 +33,8 @@ pub type Command =
   | say(Request)
   | number(Text)  // A whole number by itself, of any size. Its meaning depends on the call's stage.
 
-type Verb = desk(Desk) | look | push | count | remove | fit | turn | unscrew | screw | blame
+type Action = look | push | count | remove | fit | turn | unscrew | screw | blame
+type Verb = desk(Desk) | say(Action)
 
 table verb_for(word: Str) -> Verb? {
   "help" or "h"                            => :desk(:help)
@@ -42,15 +43,15 @@ table verb_for(word: Str) -> Verb? {
   "hang" or "hangup"                       => :desk(:hang_up)
   "next"                                   => :desk(:next)
   "quit" or "q" or "exit"                  => :desk(:quit)
-  "look" or "l" or "describe" or "examine" => :look
-  "push" or "p" or "wiggle" or "shake"     => :push
-  "count" or "c"                           => :count
-  "remove" or "r" or "take"                => :remove
-  "fit" or "f" or "put" or "refit"         => :fit
-  "turn" or "t" or "flip"                  => :turn
-  "unscrew" or "u"                         => :unscrew
-  "screw" or "s" or "tighten"              => :screw
-  "blame" or "b"                           => :blame
+  "look" or "l" or "describe" or "examine" => :say(:look)
+  "push" or "p" or "wiggle" or "shake"     => :say(:push)
+  "count" or "c"                           => :say(:count)
+  "remove" or "r" or "take"                => :say(:remove)
+  "fit" or "f" or "put" or "refit"         => :say(:fit)
+  "turn" or "t" or "flip"                  => :say(:turn)
+  "unscrew" or "u"                         => :say(:unscrew)
+  "screw" or "s" or "tighten"              => :say(:screw)
+  "blame" or "b"                           => :say(:blame)
   else                                     => none
 }
 
@@ -58,8 +59,8 @@ table verb_for(word: Str) -> Verb? {
 table changes_meaning(verb: Verb, word: Str) -> Bool {
   _                               | "please" => false
   :desk(:hang_up) or :desk(:quit) | _        => true
-  :fit                            | "off" or "down" or "round" or "around" or "over" => true
-  :screw                          | "off"    => true
+  :say(:fit)                      | "off" or "down" or "round" or "around" or "over" => true
+  :say(:screw)                    | "off"    => true
   _                               | _        => false
 }
 
@@ -67,47 +68,16 @@ pub fn parse(line: Str, puzzle: Puzzle) -> Command {
   claim if succeeds and result is :say(:blame(_)) { says_blame(line) }
 
   if line.trim() == "?" { return :desk(:help) }
-  all_words = words_in_line(line)
-  [first, ..] = all_words[..] else return :nothing
-  verb = verb_for(first) else {
-    if all_words.size == 1 and is_whole_number(first) { return :number(first) }
-    fail Unclear.unknown_verb
-  }
+  words = words_in_line(line)
+  [first, ..] = words[..] else return :nothing
+  rest = words[1..]
+  if rest.is_empty() and is_whole_number(first) { return :number(first) }
 
-  rest = all_words[1..]
+  verb = verb_for(first) else fail Unclear.unknown_verb
   if rest.any(word => changes_meaning(verb, word)) { fail Unclear.unknown_verb }
-
-  words = without_small(rest)
-  size = if mentions_screws(rest) and words.is_empty() {
-    puzzle.leftover
-  } else {
-    screw_named(words, puzzle)
-  }
-
   match verb {
     :desk(action) => :desk(action)
-    :blame if pieces.says_the_back(rest) => fail Unclear.needs_step
-    :blame => :say(:blame(step(words.join(" "), puzzle)))
-    _ if pieces.says_the_back(rest) => fail Unclear.needs_piece
-    :look if size is some(screw) => :say(:look_at_screws(screw))
-    :count if size is not none or words.is_empty() => :say(:count_screws)
-    :look | :push | :remove | :fit | :turn if mentions_screws(rest) => fail Unclear.about_screws
-    :count | :unscrew | :screw if could_describe_screws(rest, puzzle.names) =>
-      fail Unclear.about_screws
-    :fit if words.last() is some(last) and last.to_int() is not none => {
-      at = step(last, puzzle)
-      phrase = pieces.name_phrase(rest)
-      about(phrase[..phrase.size - 1], puzzle, part => :fit(part, at))
-    }
-    :fit if rest.has("at") or rest.has("step") => fail Unclear.needs_step
-    :look => about(rest, puzzle, part => :look(part))
-    :push => about(rest, puzzle, part => :push(part))
-    :count => about(rest, puzzle, part => :count(part))
-    :remove => about(rest, puzzle, part => :remove(part))
-    :fit => about(rest, puzzle, part => :fit(part, none))
-    :turn => about(rest, puzzle, part => :turn(part))
-    :unscrew => about(rest, puzzle, part => :unscrew(part))
-    :screw => about(rest, puzzle, part => :screw(part))
+    :say(action) => :say(request(action, rest, puzzle))
   }
 }
 
@@ -115,28 +85,67 @@ pub spec fn says_blame(line: Str) -> Bool {
   words_in_line(line).first() is some(word) and word is "blame" | "b"
 }
 
-// Makes a request about the piece that the words name.
-fn about(said: [Text], puzzle: Puzzle, request: fn(Part) -> Request) -> Command {
-  words = without_small(said)
-  if words.is_empty() or screw_named(words, puzzle) is not none { fail Unclear.needs_piece }
-  match pieces.find(said, puzzle.names) {
-    :by_his_name(part) => :say(request(part))
-    :by_the_manual(part) => :say(:jargon(part))
+// `words` are those that follow the verb.
+fn request(action: Action, words: [Text], puzzle: Puzzle) -> Request {
+  // This comes first, since all the other rules take "back" for a small word.
+  if pieces.says_the_back(words) {
+    fail if action == :blame { Unclear.needs_step } else { Unclear.needs_piece }
+  }
+
+  // These two need no piece, so they come before the rule that keeps screws and pieces apart.
+  if action == :look and screws.size_named(words, puzzle) is some(size) {
+    return :look_at_screws(size)
+  }
+
+  if action == :count and lacks_a_piece(words, puzzle) { return :count_screws }
+
+  if confuses_screws_with_piece(action, words, puzzle.names) { fail Unclear.about_screws }
+  match action {
+    :look => about(words, puzzle, part => :look(part))
+    :push => about(words, puzzle, part => :push(part))
+    :count => about(words, puzzle, part => :count(part))
+    :remove => about(words, puzzle, part => :remove(part))
+    :fit => request_to_fit(words, puzzle)
+    :turn => about(words, puzzle, part => :turn(part))
+    :unscrew => about(words, puzzle, part => :unscrew(part))
+    :screw => about(words, puzzle, part => :screw(part))
+    :blame => :blame(step(without_small(words).join(" "), puzzle))
   }
 }
 
-// "The short screw" isn't about "the short plank". So in a line about screws, part of a name only
-// counts where it plainly says which piece they're in, as in "the screws in the short one".
-fn could_describe_screws(words: [Text], names: Names) -> Bool {
-  at = words.find_last_where(word => means_screws(word)) else return false
-  says_where = words.first_items(at + 2).all(word => is_small(word))
-  not says_where and pieces.named_in_full(words, names) is none
+// An action on a whole piece can't be done to screws. One on a piece's screws may mention them, so
+// long as the piece is plain.
+fn confuses_screws_with_piece(action: Action, words: [Text], names: Names) -> Bool {
+  match action {
+    :look | :push | :remove | :fit | :turn => mentions_screws(words)
+    :count | :unscrew | :screw => screws.could_be_described(words, names)
+    :blame => false
+  }
 }
 
-fn screw_named(words: [Text], puzzle: Puzzle) -> Screw? {
-  [word] = words else return none
-  if word is "leftover" | "spare" { return puzzle.leftover }
-  puzzle.names.sizes().first_where(size => word == puzzle.names.screw(size))
+// A number after the name is the step whose place the piece goes in, with or without an "at".
+fn request_to_fit(words: [Text], puzzle: Puzzle) -> Request {
+  phrase = pieces.name_phrase(words)
+  if phrase.last() is some(last) and last.to_int() is not none {
+    at = step(last, puzzle)
+    return about(phrase[..phrase.size - 1], puzzle, part => :fit(part, at))
+  }
+
+  if words.has("at") or words.has("step") { fail Unclear.needs_step }
+  about(words, puzzle, part => :fit(part, none))
+}
+
+// Makes a request about the piece that the words name.
+fn about(words: [Text], puzzle: Puzzle, request_for: fn(Part) -> Request) -> Request {
+  if lacks_a_piece(words, puzzle) { fail Unclear.needs_piece }
+  match pieces.find(words, puzzle.names) {
+    :by_his_name(part) => request_for(part)
+    :by_the_manual(part) => :jargon(part)
+  }
+}
+
+fn lacks_a_piece(words: [Text], puzzle: Puzzle) -> Bool {
+  words.all(word => is_small(word)) or screws.size_named(words, puzzle) is not none
 }
 
 // Reads a number by itself as a step, for the call log. One too large for an Int isn't a command.
