@@ -2,13 +2,13 @@
 import ./call { Call }
 import ./reading/commands { Desk, Request }
 import ./report
-import ./rota { Row }
+import ./schedule { Schedule }
 import ./screen
 
 pub type Game {
   pub readonly call: Call,
   pub readonly has_ended: Bool = false,
-  number: u32? = none,  // Only a shift of five calls has one. Any other goes on until `quit`.
+  schedule: Schedule,
   calls_finished: Size = 0,
   stars: Size = 0,
 }
@@ -17,17 +17,16 @@ const blame_hint = "To tell him where he went wrong, say \"blame STEP\"."
 const log_question = "For the call log: which step did he first get wrong? Type its number."
 const what_next = "Type \"next\" for another call, or \"quit\"."
 
-pub fn Game.endless(first_call: u32) -> Game { Game { call: Call(first_call) } }
+pub fn Game.endless(first_call: u32) -> Game { Game.start(:endless, first_call) }
 
-pub fn Game.shift(number: u32) -> Game { Game { call: Row.first.call_from(number), number } }
+pub fn Game.shift(number: u32) -> Game { Game.start(:shift(number, :first), number) }
+
+fn Game.start(schedule: Schedule, from: u32) -> Game {
+  Game { call: schedule.call_from(from), schedule }
+}
 
 // What the player reads as the call begins.
-pub fn Game.opening(self) -> Text { screen.opening(@call, @row()) }
-
-// The row of the call that's on the line, or of the next one if that's over.
-fn Game.row(self) -> Row? {
-  if @number is none { none } else { Row.all[@calls_finished] }
-}
+pub fn Game.opening(self) -> Text { screen.opening(@call, @schedule) }
 
 pub fn Game.handle(edit self, line: Str) -> Text {
   // The player never accuses him without saying so.
@@ -67,8 +66,8 @@ fn Game.at_desk(edit self, action: Desk) -> Text {
     }
     :next if @call.stage != :over => "This call isn't over. To give up on it, type \"hang up\"."
     :next => {
-      following = @call.number +% 1
-      @call = if @row() is some(row) { row.call_from(following) } else { Call(following) }
+      @schedule = @schedule.next()
+      @call = @schedule.call_from(@call.number +% 1)
       @opening()
     }
     :quit => {
@@ -103,7 +102,7 @@ fn Game.say(edit self, request: Request) -> Text {
 fn Game.finish_call(edit self) -> Text {
   @calls_finished += 1
   @stars += report.stars(@call)
-  if @number is some(number) and @calls_finished == Row.all.size {
+  if @schedule.shift_ending() is some(number) {
     @has_ended = true
     return "{report.page(@call)}\n\n{report.end_of_shift(number, @stars)}"
   }

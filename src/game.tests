@@ -2,7 +2,7 @@ import ./helpers/printed { printed_repair, unwrapped }
 import ./helpers/typing { type_in }
 
 // For a test that needs a call which no number deals.
-pub fn taking(take call: Call) -> Game { Game { call } }
+pub fn taking(take call: Call) -> Game { Game { call, schedule: :endless } }
 
 test "only what the caller hears costs patience" {
   var game = Game.endless(7)

@@ -9,7 +9,6 @@ import ./helpers/truth { is_hidden, is_loose, is_wobbly, part_at }
 import ./helpers/typing { after, reply_to, type_in }
 import ./names { screw_names }
 import ./parts { Part, Screw, Shape }
-import ./screen
 
 // A call after a few moves.
 fn each_room() -> Game {
@@ -119,7 +118,7 @@ table description(shape: Shape) -> Str {
 test "his complaint names the screw that's in the saucer, and pieces that wobble" {
   game = Game.endless(u32(each(0..300)))
   (cabinet, names) = (game.call.cabinet, game.call.puzzle.names)
-  (_, some(rest)) = unwrapped(screen.opening(game.call)).cut_text("Hello?") else panic("he speaks")
+  (_, some(rest)) = unwrapped(game.opening()).cut_text("Hello?") else panic("he speaks")
   (said, _) = rest.cut_text("Try \"look")
   expect names.sizes().filter(size => said.contains(names.screw(size))) == cabinet.saucer
   expect reply_to(game, "notes").ends_with("The leftover was {names.screw(cabinet.saucer[0])}.")

@@ -3,6 +3,7 @@ import unicode/wrapping
 import ./call { Call, blame_stake, full_patience }
 import ./reading/unclear { Unclear }
 import ./rota { Row }
+import ./schedule { Schedule }
 
 const width = 78
 
@@ -42,8 +43,12 @@ pub const help = """
   Most commands can be cut to their first letter.
   """
 
-pub fn opening(call: Call, row: Row? = none) -> Text {
-  progress = if row is some(current) { " ({Int(current) + 1} of {Row.all.size})" } else { "" }
+pub fn opening(call: Call, schedule: Schedule) -> Text {
+  progress = match schedule {
+    :endless => ""
+    :shift(_, row) => " ({Int(row) + 1} of {Row.all.size})"
+  }
+
   """
     ==== Call {call.number}{progress} ====
 

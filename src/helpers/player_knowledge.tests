@@ -270,7 +270,8 @@ fn check_allows_the_truth(known: Knowledge, call: Call) {
 test "his answers never rule out the truth, and they leave one mistake just if the call is settled" {
   number = u32(each(0..30))
   call = Call(number, [each(Trouble.plaster, :fright)])
-  var known = Knowledge(screen.opening(call), screen.notes(call)), rng = random.new(number)
+  var known = Knowledge(screen.opening(call, :endless), screen.notes(call))
+  var rng = random.new(number)
   var questions: List<Question> = [:total]
   for word in known.theories[0].called.values() { questions.push(:length(word)) }
   for name in known.places.keys() {

@@ -5,7 +5,6 @@ import ../helpers/manual_reader { read_manual }
 import ../helpers/printed { unwrapped }
 import ../manual { Manual }
 import ../names
-import ../screen
 
 type Suspect { name: Text, at: Size, is_backwards: Bool, is_twin: Bool }
 
@@ -153,7 +152,7 @@ fn MethodicalPlayer.solve(edit self, complaint: Str) {
 
 fn play(number: u32) -> MethodicalPlayer {
   var game = Game.endless(number)
-  opening = screen.opening(game.call)
+  opening = game.opening()
   manual = read_manual(opening)
   expect read_manual(game.handle("manual")) == manual
 
