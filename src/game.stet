@@ -35,22 +35,16 @@ pub fn Game.handle(edit self, line: Str) -> Text {
   // A line that isn't understood changes nothing.
   claim if commands.parse failed or commands.numbered_step failed { identical(self, old self) }
 
-  command = commands.parse(line, @call.puzzle) catch problem {
-    return screen.unclear(@call, problem)
-  }
+  @obey(line) catch problem { screen.unclear(@call, problem) }
+}
 
-  match command {
+fn Game.obey(edit self, line: Str) -> Text {
+  match commands.parse(line, @call.puzzle) {
     :nothing => ""
     :desk(action) => @at_desk(action)
     :say(request) => @say(request)
     :number(_) if @call.stage == :talking => blame_hint
-    :number(number) => {
-      at = commands.numbered_step(number, @call.puzzle) catch problem {
-        return screen.unclear(@call, problem)
-      }
-
-      @say(:blame(at))
-    }
+    :number(number) => @say(:blame(commands.numbered_step(number, @call.puzzle)))
   }
 }
 
@@ -72,7 +66,7 @@ fn Game.at_desk(edit self, action: Desk) -> Text {
     }
     :quit => {
       // A cabinet that's fixed counts, even if its log was never filled in.
-      if @call.stage == :logging { _ = @at_desk(:hang_up) }
+      if @call.stage == :logging { @score_call() }
       @has_ended = true
       "You take off the headset. {@tally()}"
     }
@@ -99,9 +93,13 @@ fn Game.say(edit self, request: Request) -> Text {
   }
 }
 
-fn Game.finish_call(edit self) -> Text {
+fn Game.score_call(edit self) {
   @calls_finished += 1
   @stars += report.stars(@call)
+}
+
+fn Game.finish_call(edit self) -> Text {
+  @score_call()
   if @schedule.shift_ending() is some(number) {
     @has_ended = true
     return "{report.page(@call)}\n\n{report.end_of_shift(number, @stars)}"
