@@ -44,7 +44,7 @@ pub type Call {
   pub readonly has_accused_falsely: Bool = false,
   pub readonly notepad: Notepad = Notepad(),
   came_from: Map<Part, StepIndex> = Map(),
-  turn: Size = 0,
+  answers_given: Size = 0,
 }
   // Every push and count in the notes is still true of the cabinet.
   claim @notepad.is_true_of(@cabinet)
@@ -96,7 +96,7 @@ pub fn Call.hear(edit self, request: Request) -> Text {
   patience_before = @patience
   cost = @cost(request)
   var said = @answer(request) catch refusal { @speaker().refuse(refusal) }
-  @turn += 1
+  @answers_given += 1
   @patience = (@patience - cost).clamp(0, most_patience(@troubles))
   if @cabinet.is_right() {
     @stage = if @is_step_named { :over } else { :logging }
@@ -215,5 +215,5 @@ fn Call.make(edit self, move: Move) -> Text {
 }
 
 fn Call.speaker(self) -> Speaker {
-  Speaker { cabinet: @cabinet, names: @puzzle.names, turn: @turn }
+  Speaker { cabinet: @cabinet, names: @puzzle.names, answers_given: @answers_given }
 }

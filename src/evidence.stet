@@ -32,7 +32,7 @@ fn fits_complaint(cabinet: Cabinet, puzzle: Puzzle) -> Bool {
 
 // What he'd say to every look and count, and to each push that he's willing to make.
 fn answers(cabinet: Cabinet, names: Names, troubles: [Trouble]) -> List<Text> {
-  speaker = Speaker { cabinet, names, turn: 0 }
+  speaker = Speaker { cabinet, names, answers_given: 0 }
   var said: List<Text> = [speaker.count_screws()]
   for part in names.parts() {
     said += [speaker.look(part), speaker.count(part)]

@@ -15,7 +15,9 @@ pub spec fn look_alike(a: Cabinet, b: Cabinet) -> Bool {
 }
 
 pub spec fn see_alike(a: Speaker, b: Speaker) -> Bool {
-  look_alike(a.cabinet, b.cabinet) and identical(a.names, b.names) and a.turn == b.turn
+  look_alike(a.cabinet, b.cabinet)
+    and identical(a.names, b.names)
+    and a.answers_given == b.answers_given
 }
 
 pub proof fn looking_shows_nothing(a: Speaker, b: Speaker, part: Part, size: Screw) {

@@ -173,11 +173,11 @@ pub fn Notepad.about_screw(self, size: Screw, names: Names) -> Text {
 pub fn Notepad.about_total(self, names: Names) -> Text? {
   total = try @total
   in_view = names.sizes().map(size => "{total.in_view[Int(size)]} {names.screw(size)}")
-  "In view: {in_view.join(", ")}. In the saucer: {screw_words(total.saucer, names)}."
+  "In view: {in_view.join(", ")}. In the saucer: {screws_by_name(total.saucer, names)}."
 }
 
 fn Count.words(self, names: Names) -> Text {
-  var words = "counted {screw_words(@screws, names)}"
+  var words = "counted {screws_by_name(@screws, names)}"
   if @empty_holes > 0 {
     words += ", {@empty_holes.with_noun("empty hole", "empty holes")}"
   }
@@ -190,7 +190,7 @@ fn Count.words(self, names: Names) -> Text {
 }
 
 // Returns words such as "1 greasy, 2 shiny".
-fn screw_words(screws: [Screw], names: Names) -> Text {
+fn screws_by_name(screws: [Screw], names: Names) -> Text {
   if screws.is_empty() { return "no screws" }
   sizes = names.sizes().filter(size => screws.has(size))
   sizes.map(size => "{screws.count(screw => screw == size)} {names.screw(size)}").join(", ")

@@ -10,8 +10,8 @@ import ./puzzle { Puzzle }
 import ./symptoms
 import ./troubles { PushRefusal }
 
-// `turn` counts his answers so far, and keeps him from always saying things the same way.
-pub data Speaker { cabinet: read Cabinet, names: read Names, turn: Size }
+// `answers_given` keeps him from always saying things the same way.
+pub data Speaker { cabinet: read Cabinet, names: read Names, answers_given: Size }
 
 pub fn complaint(puzzle: Puzzle) -> Text {
   wobbles = puzzle.wobbles.map(part => "{puzzle.names.piece(part)} wobbles")
@@ -184,7 +184,7 @@ fn Speaker.part_at(self, at: StepIndex) -> Part {
   @cabinet.places[at].part else panic("he only mentions pieces that are on")
 }
 
-fn Speaker.one_of(self, choices: [Text]) -> Text { choices[@turn % choices.size] }
+fn Speaker.one_of(self, choices: [Text]) -> Text { choices[@answers_given % choices.size] }
 
 table shape_words(shape: Shape) -> Str {
   :frame       => "four bits of wood in a square"

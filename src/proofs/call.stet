@@ -8,7 +8,7 @@ spec fn sound_alike(a: Call, b: Call) -> Bool {
     and identical(a.notepad, b.notepad)
     and a.caller == b.caller
     and a.troubles == b.troubles
-    and a.turn == b.turn
+    and a.answers_given == b.answers_given
     and a.patience == b.patience
     and a.moves_made == b.moves_made
 }
