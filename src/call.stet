@@ -4,12 +4,12 @@ part proofs/call
 import random
 import ./cabinet { Cabinet, Move, Refusal }
 import ./callers { Caller, mood, remark }
-import ./reading/commands { Request }
-import ./design { pick }
+import ./chance { pick }
 import ./manual { StepIndex }
 import ./notepad { Notepad }
 import ./parts { Part }
 import ./puzzle { Puzzle }
+import ./reading/commands { Request }
 import ./speech { Speaker }
 import ./troubles { Trouble, refusal_to_push }
 

@@ -1,5 +1,6 @@
 // Invents a cabinet, and writes its manual.
 import random { Rng }
+import ./chance { pick }
 import ./manual { Holes, Manual, Step, StepIndex }
 import ./parts { Mark, Part, Screw }
 
@@ -31,12 +32,6 @@ pub fn invent(edit rng: Rng) -> Manual {
   }
 
   Manual { title: "{pick(edit rng, product_names)} {style.name}", steps }
-}
-
-pub fn pick<T: Copy>(edit rng: Rng, choices: [T]) -> T {
-  claim any choice in choices { identical(choice, result) }
-
-  rng.choice(choices) else panic("there's always a choice")
 }
 
 // Twins differ by one hole, so mixing them up leaves exactly one screw over.

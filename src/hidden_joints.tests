@@ -1,7 +1,7 @@
 // Plays two calls that differ only in a covered joint, and compares what's on the screen.
 import random
 import ./call { Call }
-import ./design { pick }
+import ./chance { pick }
 import ./game { Game }
 import ./helpers/samples { manual_for, some_work }
 import ./helpers/truth { is_hidden }

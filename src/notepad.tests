@@ -1,5 +1,5 @@
 import random { Rng }
-import ./design { pick }
+import ./chance { pick }
 import ./game { Game }
 import ./helpers/printed { note_on, unwrapped }
 import ./helpers/samples { some_work }

@@ -1,7 +1,8 @@
 // Deals one call: a cabinet, the mistake in it, and the caller's complaint.
 import random { Rng }
 import ./cabinet { Cabinet, Move }
-import ./design { pick }
+import ./chance { pick }
+import ./design
 import ./manual { Manual, StepIndex }
 import ./mistakes { Mistake, Slip }
 import ./names { Names }

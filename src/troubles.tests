@@ -1,9 +1,9 @@
 import random
 import ./call { Call }
 import ./callers { remark }
-import ./reading/commands
-import ./design { pick }
+import ./chance { pick }
 import ./helpers/truth { is_hidden }
+import ./reading/commands
 import ./screen
 
 test "he announces each trouble in a paragraph of its own, after the same greeting" {

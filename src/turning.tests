@@ -2,7 +2,7 @@
 import random
 import ./call { Call }
 import ./callers { remark }
-import ./design { pick }
+import ./chance { pick }
 import ./game { Game }
 import ./helpers/printed { answer_in, note_on, paragraphs_in, unwrapped }
 import ./helpers/samples { some_work }

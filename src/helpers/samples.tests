@@ -1,6 +1,7 @@
 // Cabinets for the tests to share. The small one can be reasoned about by hand.
 import random { Rng }
 import ../cabinet { Cabinet, Move }
+import ../chance { pick }
 import ../design
 import ../manual { Manual, Step }
 import ../names { Names }
@@ -81,7 +82,7 @@ pub fn some_work(edit rng: Rng, cabinet: Cabinet, names: Names) -> Text {
   allowed = every_move(cabinet).filter(move => can_do(cabinet, move))
   removals = allowed.filter(move => move is :remove(_))
   choices = if not removals.is_empty() and rng.chance(0.5) { removals } else { allowed }
-  match design.pick(edit rng, choices) {
+  match pick(edit rng, choices) {
     :remove(at) => "remove {names.piece(part_at(cabinet, at))}"
     :fit(part, at) => "fit {names.piece(part)} at {at + 1}"
     :turn(part) => "turn {names.piece(part)}"

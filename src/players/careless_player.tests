@@ -1,9 +1,9 @@
 // A player who says anything at all, to check the rules from outside the code that keeps them.
 import random
 import ../cabinet { Cabinet }
-import ../design
-import ../parts { Screw }
+import ../chance { pick }
 import ../game { Game }
+import ../parts { Screw }
 
 const verbs: List<Text> = [
   "remove", "remove", "remove", "fit", "fit", "turn", "unscrew", "screw", "look", "push", "count",
@@ -35,10 +35,9 @@ test "no run of requests loses a part, jams the cabinet or overflows the screen"
   var game = Game.endless(number), rng = random.new(number)
   names = copy game.call.puzzle.names
   while game.call.stage == :talking {
-    verb = design.pick(edit rng, verbs)
+    verb = pick(edit rng, verbs)
     loose = game.call.cabinet.floor
-    part =
-      design.pick(edit rng, if loose.is_empty() or rng.chance(0.6) { names.parts() } else { loose })
+    part = pick(edit rng, if loose.is_empty() or rng.chance(0.6) { names.parts() } else { loose })
     place = if verb == "fit" and rng.chance(0.3) { " at {rng.between(1, 11)}" } else { "" }
     check_screen(game.handle("{verb} {names.piece(part)}{place}"))
 
