@@ -12,6 +12,18 @@ pub type Slip =
   | swapped_twins         // He goes on to put this step's piece in its twin's place.
   | shorter_screw(Screw)  // He runs out of these at the last step that needs them.
 
+// The four kinds of mistake. A screw that's too short is one kind, whatever its length.
+pub type SlipKind = skipped_screw | backwards | swapped_twins | shorter_screw
+
+pub fn Slip.kind(self) -> SlipKind {
+  match self {
+    :skipped_screw => :skipped_screw
+    :backwards => :backwards
+    :swapped_twins => :swapped_twins
+    :shorter_screw(_) => :shorter_screw
+  }
+}
+
 pub data Mistake { at: StepIndex, slip: Slip }
 
 // Lists every mistake that would leave exactly one screw over.

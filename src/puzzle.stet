@@ -4,14 +4,16 @@ import ./cabinet { Cabinet, Move }
 import ./chance { pick }
 import ./design
 import ./manual { Manual, StepIndex }
-import ./mistakes { Mistake, Slip }
+import ./mistakes { Mistake }
 import ./names { Names }
 import ./parts { Part, Screw }
 import ./repair
 import ./symptoms
 
-// Anything shorter would be one turn of the screwdriver.
+// These limit the effort of a call's repair. Anything shorter would be one turn of the screwdriver,
+// and a caller whose repair would take longer never gets through.
 const shortest_dealt = 3
+pub const longest_dealt = 10
 
 pub type Puzzle {
   pub readonly as_built: Cabinet,
@@ -64,8 +66,8 @@ fn pick_mistake(edit rng: Rng, manual: Manual) -> Mistake {
 
   fair = mistakes.possible(manual).filter(mistake => is_fair(manual, mistake))
   prove every mistake in fair { mistakes.can_make(manual, mistake) }
-  kind = pick(edit rng, Set.of(fair.map(mistake => kind_of(mistake.slip))).keys())
-  pick(edit rng, fair.filter(mistake => kind_of(mistake.slip) == kind))
+  kind = pick(edit rng, Set.of(fair.map(mistake => mistake.slip.kind())).keys())
+  pick(edit rng, fair.filter(mistake => mistake.slip.kind() == kind))
 }
 
 pub fn is_fair(manual: Manual, mistake: Mistake) -> Bool {
@@ -74,16 +76,12 @@ pub fn is_fair(manual: Manual, mistake: Mistake) -> Bool {
   not is_in_plain_sight(manual, mistake.at)
     and shortest_dealt
       <= repair.effort(repair.shortest(mistakes.build(manual, mistake)))
-      <= repair.longest_dealt
+      <= longest_dealt
 }
 
 // If nothing covers a piece or is fixed to it, the complaint alone would give the mistake away.
 fn is_in_plain_sight(manual: Manual, at: StepIndex) -> Bool {
   manual.steps[at].behind.is_empty() and not manual.steps.any(step => step.fixed_to.has(at))
-}
-
-fn kind_of(slip: Slip) -> Slip {
-  if slip is :shorter_screw(_) { :shorter_screw(:short) } else { slip }
 }
 
 // He notices a wobble from each slack joint, on some other piece if he can, but never one that

@@ -13,8 +13,8 @@ test "the wobbles that he reports are real, and lead to every slack joint" (seed
 }
 
 test "all four kinds of mistake come up often" {
-  var counts = Map<Slip, Int>()
-  for seed in 0..200 { counts.increment(kind_of(puzzle_for(seed).mistake.slip)) }
+  var counts = Map<mistakes.SlipKind, Int>()
+  for seed in 0..200 { counts.increment(puzzle_for(seed).mistake.slip.kind()) }
   expect counts.size == 4 and counts.values().all(count => count >= 30)
 }
 

@@ -2,9 +2,6 @@
 import ./cabinet { Cabinet, Move }
 import ./manual { StepIndex }
 
-// A caller whose repair would take more effort than this never gets through.
-pub const longest_dealt = 10
-
 // Calls are dealt by this measure, in which turning a piece in place counts as the three moves that
 // it stands for. Any other measure would change what players' call and shift numbers deal.
 pub fn effort(moves: [Move]) -> Int {

@@ -1,7 +1,8 @@
-import ./mistakes { Mistake, build, possible }
 import ./helpers/samples {
   back, built_properly, every_move, kick, left, manual_for, puzzle_for, right, small_manual, top,
 }
+import ./mistakes { Mistake, build, possible }
+import ./puzzle { longest_dealt }
 
 test "a sound cabinet needs no repair" {
   expect shortest(built_properly(small_manual())).is_empty()
