@@ -109,7 +109,7 @@ The caller:
 - A line that isn't understood changes nothing: not the cabinet, the notes, his patience or the moves.
   Which lines those are is only tested.
 
-Covered joints stay hidden (src/hidden_joints.stet and src/proofs/call.stet). Take two cabinets, whole
+Covered joints stay hidden (src/proofs/hidden_joints.stet and src/proofs/call.stet). Take two cabinets, whole
 or partly apart, that differ only in covered screws, and the same notes for both:
 - He describes each piece and counts its screws in the same words, and the notes on it read the same
   afterwards. If the saucers match too, so do his count of all the screws and his refusals of moves.

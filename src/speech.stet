@@ -1,5 +1,5 @@
 // Puts what the caller finds into his own words. He never uses a name from the manual.
-part hidden_joints
+part proofs/hidden_joints
 
 import ./cabinet { Cabinet, Move, Refusal }
 import ./manual { StepIndex }

@@ -1,8 +1,9 @@
-// Proves that the caller's words give away nothing about a covered joint. Each proof takes two
-// cabinets that differ only in screws that he can't see, and shows that he says the same of both.
+// Proves that neither the caller's words nor the notes give away anything about a covered joint.
+// Each proof takes two cabinets that differ only in screws that he can't see, and shows that he
+// says the same of both, or that the same is noted.
 part of speech
 
-import ./notepad { Notepad }
+import ../notepad { Notepad }
 
 pub spec fn look_alike(a: Cabinet, b: Cabinet) -> Bool {
   a.manual == b.manual
