@@ -5,12 +5,10 @@ import ./cabinet { Cabinet, Move }
 import ./manual { StepIndex }
 import ./names { Names }
 import ./parts { Part, Screw }
-import ./symptoms { Push }
+import ./symptoms { Count, Push }
 
 // `place_of` is the part whose place it was seen in, if it was on the cabinet.
 type Sighting { place_of: Part?, is_backwards: Bool }
-
-type Count { screws: List<Screw>, empty_holes: Int, blind_holes: Int }
 
 // A count of the whole cabinet. `in_view` is in the order of `Screw.all`.
 type Total { in_view: List<Int>, saucer: List<Screw> }
@@ -29,7 +27,7 @@ pub fn Notepad.new() -> Notepad { Notepad { seen: Map(), felt: Map(), counted: M
 // Whether he'd find the same again, if he were asked for any push or count that's noted.
 pub spec fn Notepad.is_true_of(self, cabinet: Cabinet) -> Bool {
   (every at, push in @felt { is_true_push(push, cabinet, at) })
-    and (every at, count in @counted { count.is_true_of(cabinet, at) })
+    and (every at, count in @counted { is_true_count(count, cabinet, at) })
     and if @total is some(total) { total.is_true_of(cabinet) } else { true }
 }
 
@@ -40,12 +38,12 @@ spec fn is_true_push(push: Push, cabinet: Cabinet, at: StepIndex) -> Bool {
     and (push is not :firm) == symptoms.wobbles(cabinet, at)
 }
 
-spec fn Count.is_true_of(self, cabinet: Cabinet, at: StepIndex) -> Bool {
+spec fn is_true_count(count: Count, cabinet: Cabinet, at: StepIndex) -> Bool {
   at < cabinet.places.size
     and cabinet.places[at].part is some(part)
-    and @screws == cabinet.places[at].screws
-    and @screws.size + @empty_holes == cabinet.holes_that_line_up(at)
-    and @screws.size + @empty_holes + @blind_holes == cabinet.manual.holes_in(part)
+    and count.screws == cabinet.places[at].screws
+    and count.screws.size + count.empty_holes == cabinet.holes_that_line_up(at)
+    and count.screws.size + count.empty_holes + count.blind_holes == cabinet.manual.holes_in(part)
 }
 
 spec fn Total.is_true_of(self, cabinet: Cabinet) -> Bool {
@@ -75,9 +73,7 @@ pub fn Notepad.note_count(edit self, part: Part, cabinet: Cabinet) {
 }
 
 fn Notepad.note_joint(edit self, at: StepIndex, cabinet: Cabinet) {
-  if symptoms.inspect(cabinet, at) is :open(screws, empty_holes, blind_holes) {
-    @counted[at] = Count { screws, empty_holes, blind_holes }
-  }
+  if symptoms.inspect(cabinet, at) is :open(count) { @counted[at] = count }
 }
 
 pub fn Notepad.note_total(edit self, cabinet: Cabinet) {
@@ -127,8 +123,8 @@ pub fn Notepad.note_move(edit self, move: Move, cabinet: Cabinet, before: ProofO
 
   // He says what a piece has in it whenever he fits it or screws it down.
   _ = @counted.swap_remove(moved)
-  prove every at, count in @counted { count.is_true_of(cabinet, at) } by {
-    prove at != moved and count.is_true_of(before, at)
+  prove every at, count in @counted { is_true_count(count, cabinet, at) } by {
+    prove at != moved and is_true_count(count, before, at)
   }
 
   if move is :fit(_, _) | :turn_in_place(_) | :screw(_) { @note_joint(moved, cabinet) }
@@ -158,7 +154,7 @@ pub fn Notepad.about(self, part: Part, cabinet: Cabinet, names: Names) -> Text {
   }
 
   if cabinet.find(part) is some(at) and @counted.get(at) is some(count) {
-    facts.push(count.words(names))
+    facts.push(count_words(count, names))
   }
 
   if facts.is_empty() { "?" } else { facts.join("; ") }
@@ -176,14 +172,14 @@ pub fn Notepad.about_total(self, names: Names) -> Text? {
   "In view: {in_view.join(", ")}. In the saucer: {screws_by_name(total.saucer, names)}."
 }
 
-fn Count.words(self, names: Names) -> Text {
-  var words = "counted {screws_by_name(@screws, names)}"
-  if @empty_holes > 0 {
-    words += ", {@empty_holes.with_noun("empty hole", "empty holes")}"
+fn count_words(count: Count, names: Names) -> Text {
+  var words = "counted {screws_by_name(count.screws, names)}"
+  if count.empty_holes > 0 {
+    words += ", {count.empty_holes.with_noun("empty hole", "empty holes")}"
   }
 
-  if @blind_holes > 0 {
-    words += ", {@blind_holes.with_noun("hole that lines", "holes that line")} up with nothing"
+  if count.blind_holes > 0 {
+    words += ", {count.blind_holes.with_noun("hole that lines", "holes that line")} up with nothing"
   }
 
   words

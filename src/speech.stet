@@ -7,7 +7,7 @@ import ./mistakes { Slip }
 import ./names { Names }
 import ./parts { Part, Screw, Shape }
 import ./puzzle { Puzzle }
-import ./symptoms
+import ./symptoms { Count }
 import ./troubles { PushRefusal }
 
 // `answers_given` keeps him from always saying things the same way.
@@ -87,7 +87,7 @@ pub fn Speaker.count(self, part: Part) -> Text {
 fn Speaker.joint(self, at: StepIndex) -> Text {
   match symptoms.inspect(@cabinet, at) {
     :covered_by(cover) => "I can't see its screws. {capitalized(@name_at(cover))} is in the way."
-    :open(screws, empty_holes, blind_holes) => {
+    :open(Count { screws, empty_holes, blind_holes }) => {
       var said = "It's got {@screws(screws)} in it."
       if empty_holes > 0 {
         said += " And {empty_holes.with_noun("empty hole", "empty holes")}, for ventilation I assume."

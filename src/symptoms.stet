@@ -9,9 +9,10 @@ pub type Push =
   | slack    // Its own joint gives.
   | carried  // Its own joint is tight, but it's fixed to something that wobbles.
 
-pub type Joint =
-  | covered_by(StepIndex)
-  | open(screws: List<Screw>, empty_holes: Int, blind_holes: Int)  // A blind hole leads nowhere.
+// What he counts in a joint that he can see. A blind hole leads nowhere.
+pub data Count { screws: List<Screw>, empty_holes: Int, blind_holes: Int }
+
+pub type Joint = covered_by(StepIndex) | open(Count)
 
 pub fn push(cabinet: Cabinet, at: StepIndex) -> Push {
   claim (result is :slack) == lacks_a_screw(cabinet, at)
@@ -108,30 +109,30 @@ pub fn rides_on(cabinet: Cabinet, at: StepIndex, other: StepIndex) -> Bool {
 pub fn inspect(cabinet: Cabinet, at: StepIndex) -> Joint {
   claim (result is :covered_by(_)) == cabinet.is_covered(at)
   claim if result is :covered_by(cover) { cabinet.manual.steps[at].behind.has(cover) }
-  claim if result is :open(screws, _, _) { screws == cabinet.places[at].screws }
+  claim if result is :open(count) { count.screws == cabinet.places[at].screws }
 
   // Each of the piece's holes has a screw, is empty or is blind.
-  claim if result is :open(screws, empty, blind) and cabinet.places[at].part is some(part) {
-    empty >= 0
-      and blind >= 0
-      and screws.size + empty == cabinet.holes_that_line_up(at)
-      and screws.size + empty + blind == cabinet.manual.holes_in(part)
+  claim if result is :open(count) and cabinet.places[at].part is some(part) {
+    count.empty_holes >= 0
+      and count.blind_holes >= 0
+      and count.screws.size + count.empty_holes == cabinet.holes_that_line_up(at)
+      and count.screws.size + count.empty_holes + count.blind_holes == cabinet.manual.holes_in(part)
   }
 
   // With the right piece in place, he finds a spare hole or an odd screw just if the step is wrong.
-  claim if result is :open(screws, empty, blind)
-      and cabinet.places[at].part == cabinet.manual.steps[at].part {
+  claim if result is :open(count) and cabinet.places[at].part == cabinet.manual.steps[at].part {
     cabinet.matches_step(at)
-      == (empty == 0
-        and blind == 0
-        and screws.all(screw => screw == cabinet.manual.steps[at].screw))
+      == (count.empty_holes == 0
+        and count.blind_holes == 0
+        and count.screws.all(screw => screw == cabinet.manual.steps[at].screw))
   }
 
   if cabinet.cover(at) is some(cover) { return :covered_by(cover) }
   place = cabinet.places[at]
   holes = if place.part is some(part) { cabinet.manual.step_for(part).holes } else { 0 }
   usable = cabinet.usable_holes(at)
-  :open(place.screws, usable - place.screws.size, holes - usable)
+  empty_holes = usable - place.screws.size
+  :open(Count { screws: place.screws, empty_holes, blind_holes: holes - usable })
 }
 
 // Counts the installed screws of one size that he can see.

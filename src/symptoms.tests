@@ -32,16 +32,18 @@ test "an empty hole shows only once its cover is off" {
   expect inspect(cabinet, base) == :covered_by(kick)
   expect visible_screws(cabinet, :long) == 0
   cabinet.apply(:remove(kick))
-  expect inspect(cabinet, base) == :open([:long], 1, 0)
+  expect inspect(cabinet, base) == :open(Count { screws: [:long], empty_holes: 1, blind_holes: 0 })
   expect visible_screws(cabinet, :long) == 4
 }
 
 test "a piece that's backwards, or has a hole too many, shows a blind hole" {
   turned = build(small_manual(), Mistake { at: back, slip: :backwards })
-  expect inspect(turned, back) == :open([:short], 0, 1)
+  expect inspect(turned, back) == :open(Count { screws: [:short], empty_holes: 0, blind_holes: 1 })
 
   var swapped = build(small_manual(), Mistake { at: left, slip: :swapped_twins })
   for at in [top, back] { swapped.apply(:remove(at)) }
-  expect inspect(swapped, left) == :open([:long, :long], 0, 0)
-  expect inspect(swapped, right) == :open([:long, :long], 0, 1)
+  expect inspect(swapped, left)
+    == :open(Count { screws: [:long, :long], empty_holes: 0, blind_holes: 0 })
+  expect inspect(swapped, right)
+    == :open(Count { screws: [:long, :long], empty_holes: 0, blind_holes: 1 })
 }

@@ -155,7 +155,7 @@ pub fn Knowledge.forecast_about(self, theory: Theory, verb: Verb, at: Size) -> F
     :push => Forecast { phrases: [feel(symptoms.push(cabinet, at))] }
     :count => match symptoms.inspect(cabinet, at) {
       :covered_by(cover) => blocked(cover)
-      :open(screws, empty, blind) => Forecast { phrases: [theory.joint(screws, empty, blind)] }
+      :open(count) => Forecast { phrases: [theory.joint(count)] }
     }
     :remove if cabinet.holder(at) is some(holder) => Forecast {
       phrases: ["holding"],
@@ -181,7 +181,8 @@ table feel(push: symptoms.Push) -> Str {
   :carried => "on tight"
 }
 
-fn Theory.joint(self, screws: [Screw], empty: Int, blind: Int) -> Text {
+fn Theory.joint(self, count: symptoms.Count) -> Text {
+  (screws, empty, blind) = (count.screws, count.empty_holes, count.blind_holes)
   sizes = @called.keys().filter(size => screws.has(size)).sorted_by(size => @name_of(size))
   groups = sizes.map(size => {
     screws.count(screw => screw == size).with_noun("{@name_of(size)} one", "{@name_of(size)} ones")
