@@ -111,6 +111,11 @@ pub fn Cabinet.new(take manual: Manual) -> Cabinet {
 
 pub fn Cabinet.is_on(self, at: StepIndex) -> Bool { @places[at].part is not none }
 
+// Returns the piece in a place that's known to have one.
+pub fn Cabinet.part_at(self, at: StepIndex) -> Part {
+  @places[at].part else panic("there's a piece in this place")
+}
+
 pub fn Cabinet.find(self, part: Part) -> StepIndex? {
   @places.find_where(place => place.part == part)
 }
@@ -122,9 +127,7 @@ pub fn Cabinet.supports(self, at: StepIndex) -> List<Part> {
   claim result.size == @manual.steps[at].fixed_to.size
   claim every i, under in @manual.steps[at].fixed_to { @places[under].part == result[i] }
 
-  @manual.steps[at].fixed_to.map(
-    under => @places[under].part else panic("no piece hangs in the air")
-  )
+  @manual.steps[at].fixed_to.map(under => @part_at(under))
 }
 
 // Returns a piece that holds this one in place, if there is one.
@@ -232,10 +235,8 @@ pub fn Cabinet.apply(edit self, move: Move) {
 }
 
 fn Cabinet.has_place_for(self, move: Move) -> Bool {
-  match move {
-    :remove(at) | :fit(_, at) | :turn_in_place(at) | :unscrew(at) | :screw(at) => at < @places.size
-    :turn(_) => true
-  }
+  at = move.place() else return true
+  at < @places.size
 }
 
 spec fn Cabinet.allows(self, move: Move) -> Bool {

@@ -109,7 +109,7 @@ fn noticed_wobbles(edit rng: Rng, cabinet: Cabinet) -> List<Part> {
     at = rng.choice(riders) else weak
     prove symptoms.rests_on(cabinet, at, weak)
     prove symptoms.wobbles(cabinet, at)
-    noticed.push_unique(cabinet.places[at].part else panic("he put every piece on"))
+    noticed.push_unique(cabinet.part_at(at))
   }
 
   rng.shuffle(edit noticed)

@@ -1,7 +1,6 @@
 // The score for a call that's over, and what really happened, and the rank for a whole shift.
 import ./cabinet { Move }
 import ./call { Call }
-import ./manual { StepIndex }
 import ./parts { Part }
 import ./puzzle { Puzzle }
 import ./rota { Row }
@@ -62,7 +61,7 @@ fn story(puzzle: Puzzle) -> Text {
   deed = match puzzle.mistake.slip {
     :skipped_screw => "left a screw out of {piece}"
     :backwards => "put {piece} on backwards, so one hole didn't line up"
-    :swapped_twins => "mixed up {piece} with {both_names(part_at(at, puzzle), puzzle)}"
+    :swapped_twins => "mixed up {piece} with {both_names(puzzle.as_built.part_at(at), puzzle)}"
     :shorter_screw(screw) => "put a {screw.millimeters} mm screw in {piece}, which takes {step.screw.millimeters} mm, and so he ran out of them later"
   }
 
@@ -71,22 +70,18 @@ fn story(puzzle: Puzzle) -> Text {
 
 // Returns what the player would type to ask for a move of the best repair.
 fn command_for(move: Move, puzzle: Puzzle) -> Text {
-  names = puzzle.names
+  (cabinet, names) = (puzzle.as_built, puzzle.names)
   match move {
-    :remove(at) => "remove {names.piece(part_at(at, puzzle))}"
-    :unscrew(at) => "unscrew {names.piece(part_at(at, puzzle))}"
-    :screw(at) => "screw {names.piece(part_at(at, puzzle))}"
+    :remove(at) => "remove {names.piece(cabinet.part_at(at))}"
+    :unscrew(at) => "unscrew {names.piece(cabinet.part_at(at))}"
+    :screw(at) => "screw {names.piece(cabinet.part_at(at))}"
     :turn(part) => "turn {names.piece(part)}"
-    :turn_in_place(at) => "turn {names.piece(part_at(at, puzzle))}"
-    :fit(part, at) if part == part_at(at, puzzle) => "fit {names.piece(part)}"
+    :turn_in_place(at) => "turn {names.piece(cabinet.part_at(at))}"
+    :fit(part, at) if part == cabinet.part_at(at) => "fit {names.piece(part)}"
     :fit(part, at) => "fit {names.piece(part)} at {at + 1}"
   }
 }
 
 fn both_names(part: Part, puzzle: Puzzle) -> Text {
   "the {part.title} (\"{puzzle.names.piece(part)}\")"
-}
-
-fn part_at(at: StepIndex, puzzle: Puzzle) -> Part {
-  puzzle.as_built.places[at].part else panic("he put every piece on")
 }

@@ -129,7 +129,7 @@ pub fn Speaker.done(self, move: Move, came_out: [Screw]) -> Text {
     }
     :unscrew(_) => "Done. That's {@screws(came_out)} back in the saucer."
     :turn(part) => "Turned. {@finish(part)}"
-    :turn_in_place(at) => "Off, round and back on. {@finish(@part_at(at))} {@joint(at)}"
+    :turn_in_place(at) => "Off, round and back on. {@finish(@cabinet.part_at(at))} {@joint(at)}"
     :fit(_, at) => "{@one_of(["On it goes.", "Left a bit... There.", "Ow. It's on."])} {@joint(at)}"
     :screw(at) => "Righty tighty... {@joint(at)}"
   }
@@ -178,11 +178,7 @@ fn Speaker.finish(self, part: Part) -> Text {
   finish_words(part.shape.is_metal, @cabinet.backwards.has(part))
 }
 
-fn Speaker.name_at(self, at: StepIndex) -> Text { @names.piece(@part_at(at)) }
-
-fn Speaker.part_at(self, at: StepIndex) -> Part {
-  @cabinet.places[at].part else panic("he only mentions pieces that are on")
-}
+fn Speaker.name_at(self, at: StepIndex) -> Text { @names.piece(@cabinet.part_at(at)) }
 
 fn Speaker.one_of(self, choices: [Text]) -> Text { choices[@answers_given % choices.size] }
 
