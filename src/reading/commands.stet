@@ -5,9 +5,9 @@ import ../names { Names }
 import ../parts { Part, Screw }
 import ../puzzle { Puzzle }
 import ./pieces
-import ./screws
+import ./screws { could_describe_screws, subject_of }
 import ./unclear { Unclear }
-import ./words { is_small, is_whole_number, mentions_screws, without_small, words_in_line }
+import ./words { is_whole_number, mentions_screws, without_small, words_in_line }
 
 // What the player does at the desk. The caller doesn't hear it.
 pub type Desk = help | manual | notes | hang_up | next | quit
@@ -93,11 +93,8 @@ fn request(action: Action, words: [Text], puzzle: Puzzle) -> Request {
   }
 
   // These two need no piece, so they come before the rule that keeps screws and pieces apart.
-  if action == :look and screws.size_named(words, puzzle) is some(size) {
-    return :look_at_screws(size)
-  }
-
-  if action == :count and lacks_a_piece(words, puzzle) { return :count_screws }
+  if action == :look and subject_of(words, puzzle) is :screws(size) { return :look_at_screws(size) }
+  if action == :count and subject_of(words, puzzle) != :piece { return :count_screws }
 
   if confuses_screws_with_piece(action, words, puzzle.names) { fail Unclear.about_screws }
   match action {
@@ -118,7 +115,7 @@ fn request(action: Action, words: [Text], puzzle: Puzzle) -> Request {
 fn confuses_screws_with_piece(action: Action, words: [Text], names: Names) -> Bool {
   match action {
     :look | :push | :remove | :fit | :turn => mentions_screws(words)
-    :count | :unscrew | :screw => screws.could_be_described(words, names)
+    :count | :unscrew | :screw => could_describe_screws(words, names)
     :blame => false
   }
 }
@@ -137,15 +134,11 @@ fn request_to_fit(words: [Text], puzzle: Puzzle) -> Request {
 
 // Makes a request about the piece that the words name.
 fn about(words: [Text], puzzle: Puzzle, request_for: fn(Part) -> Request) -> Request {
-  if lacks_a_piece(words, puzzle) { fail Unclear.needs_piece }
+  if subject_of(words, puzzle) != :piece { fail Unclear.needs_piece }
   match pieces.find(words, puzzle.names) {
     :by_his_name(part) => request_for(part)
     :by_the_manual(part) => :jargon(part)
   }
-}
-
-fn lacks_a_piece(words: [Text], puzzle: Puzzle) -> Bool {
-  words.all(word => is_small(word)) or screws.size_named(words, puzzle) is not none
 }
 
 // Reads a number by itself as a step, for the call log. One too large for an Int isn't a command.

@@ -40,9 +40,9 @@ pub fn name_phrase(words: [Text]) -> [Text] {
 // Goes by the words that aren't small. The whole of one of his names comes first, then the only one
 // of his that has them all, and then the first of the manual's that does.
 fn closest_name(phrase: [Text], names: Names) -> Named {
-  if named_in_full(phrase, names) is some(part) { return :by_his_name(part) }
-
   wanted = without_small(phrase)
+  if named_in_full(wanted, names) is some(part) { return :by_his_name(part) }
+
   his = names.parts().filter(part => has_all(names.piece(part), wanted))
   if his.size > 1 { fail Unclear.ambiguous(his) }
   if his.first() is some(part) { return :by_his_name(part) }
@@ -51,9 +51,8 @@ fn closest_name(phrase: [Text], names: Names) -> Named {
   :by_the_manual(titled)
 }
 
-// Finds the piece whose name is just these words, apart from the small ones.
-pub fn named_in_full(words: [Text], names: Names) -> Part? {
-  wanted = without_small(words)
+// Finds the piece whose name is just these words, once its small ones are dropped.
+pub fn named_in_full(wanted: [Text], names: Names) -> Part? {
   names.parts().first_where(part => without_small(words_of(names.piece(part))) == wanted)
 }
 

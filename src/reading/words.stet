@@ -2,8 +2,8 @@
 
 // Some pairs of words mean something that neither does alone, so they're joined.
 pub fn words_in_line(line: Str) -> List<Text> {
-  plain = words_of(line).join(" ")
-  words_of(plain.replace("hang up", "hangup").replace("left over", "leftover"))
+  joined = words_of(line).join(" ").replace("hang up", "hangup").replace("left over", "leftover")
+  joined.words().map(word => Text(word))
 }
 
 // Returns the words in lower case, without the marks around them.
