@@ -43,7 +43,7 @@
   and make each piece that he complains of wobble, even ones that the game would never deal. Each
   wrong length of screw is a separate mistake.
 - He announces each trouble after the greeting, in a paragraph of its own. In plaster, he names the
-  cover that `count` would. Whatever his troubles, he'll push a piece that's on the carpet.
+  cover that `count` would. No trouble stops him making a move, or pushing a piece on the carpet.
 - After `--call`, `next` takes the call with the next number, and 0 follows 4294967295. In a shift, it
   counts on in the same way to the first call that suits the next row.
 

@@ -5,7 +5,7 @@ set -e
 
 work=$(mktemp -d)
 trap 'rm -rf "$work"' EXIT
-cp -R package.stet src "$work"
+cp -R package.stet README.md src "$work"
 cd "$work"
 cat >> src/players/no_guess_player.tests <<'END'
 

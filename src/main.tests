@@ -85,3 +85,21 @@ test "a call that's asked for by number has no trouble, and its game has no end"
 test "-c is short for --call" with scenarios {
   with_game(() => { expect run_command("-c 4261") == run_command("--call 4261") })
 }
+
+const readme: Str = embed "../README.md"
+
+test "the example in README.md runs as shown" with scenarios {
+  (_, some(rest)) = readme.cut_text("```text\n") else panic("it has an example")
+  (example, _) = rest.cut_text("```")
+
+  // Only the lines that the player types begin with a small letter.
+  var typed = "", printed = ""
+  for line in example.trim().lines() {
+    if line.get(0) is some('a'..='z') { typed += "{line}\n" } else { printed += "{line}\n" }
+  }
+
+  expect printed.contains("3 stars from 1 call.")
+  with_game(() => {
+    expect run_command("--call 4242", input: typed).stdout == "{printed}\n"
+  })
+}
