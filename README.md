@@ -194,8 +194,7 @@ screen are true to the cabinet.
 - **The notes stay true.** Every push and count in them is still true of the cabinet.
 - **His troubles hold.** In a hurry, he never has more than 20 patience. He refuses each push that
   plaster or a fright rules out, which costs 1 patience, isn't a move and changes no note.
-- **You never accuse him by accident.** He hears an accusation only from a line whose first word is
-  `blame` or `b`.
+- **He hears an accusation only if you say so,** in a line whose first word is `blame` or `b`.
 - **A line that the game doesn't understand changes nothing.** Which lines those are is only tested.
 
 Building the cabinet and moving its parts are proved not to crash, but the rest of the game isn't.
