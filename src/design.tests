@@ -1,6 +1,6 @@
+import ./helpers/samples { manual_for }
 import ./mistakes
 import ./puzzle
-import ./helpers/samples { manual_for }
 
 test "every part but the base is fixed to something" (seed: Int) {
   for step in manual_for(seed).steps {

@@ -1,6 +1,6 @@
 import random
-import ./mistakes { Mistake, build, possible }
 import ./helpers/samples { back, built_properly, kick, left, puzzle_for, small_manual }
+import ./mistakes { Mistake, build, possible }
 
 fn small_names() -> Names {
   var rng = random.new(1)

@@ -1,7 +1,7 @@
-import ./mistakes { Mistake, build, possible }
 import ./helpers/samples {
   back, base, built_properly, kick, left, manual_for, right, small_manual, top,
 }
+import ./mistakes { Mistake, build, possible }
 
 fn pushes(cabinet: Cabinet) -> List<Push> {
   List.filled_by(cabinet.places.size, at => push(cabinet, at))

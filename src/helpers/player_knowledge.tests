@@ -5,12 +5,12 @@
 import random
 import ../cabinet { Cabinet }
 import ../call { Call }
-import ../reading/commands
 import ../evidence
 import ../manual { Manual }
 import ../mistakes { Mistake }
 import ../names { screw_names }
 import ../parts { Screw }
+import ../reading/commands
 import ../screen
 import ../symptoms
 import ../troubles { Trouble }

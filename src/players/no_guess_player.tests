@@ -1,9 +1,9 @@
 // A player who never guesses. It asks until only one mistake is left and it's sure of every name
 // in the repair, and only then makes a move. It sees nothing but the screen.
 import ../cabinet { Cabinet, Move }
+import ../game { Game }
 import ../helpers/player_knowledge { Knowledge, Question, Verb }
 import ../repair
-import ../game { Game }
 
 type NoGuessPlayer {
   game: Game,
